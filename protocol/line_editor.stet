@@ -1,0 +1,100 @@
+// Gathers typing into clean command lines.
+
+// A line that the player has finished.
+pub type Input =
+  // It's valid UTF-8, with no line ending, control characters or escape codes.
+  | command(Text)
+  // The line was thrown away, since part of a command could mean something else.
+  | too_long
+
+// Where we are in the escape code that a key such as an arrow sends.
+type KeyCode = outside | after_escape | inside
+
+pub type LineEditor {
+  max_size: Size,
+  typed: List<u8> = [],
+  is_too_long: Bool = false,
+  is_after_return: Bool = false,
+  key_code: KeyCode = :outside,
+}
+  // However much a player sends, this is all that we keep.
+  claim @typed.size <= @max_size
+
+const escape: u8 = 0x1b
+const backspace: u8 = 0x08
+const delete: u8 = 0x7f
+const control_u: u8 = 0x15
+
+pub fn LineEditor.new(max_size: Size) -> LineEditor { LineEditor { max_size } }
+
+// Returns the line that this byte ends, if any. A line ends at CR LF, CR NUL, CR or LF.
+pub fn LineEditor.push(edit self, byte: u8) -> Input? {
+  was_after_return = replace(edit @is_after_return, byte == '\r')
+  if @skips_as_key_code(byte) or (byte == '\n' and was_after_return) { return none }
+  if byte is '\r' | '\n' {
+    input: Input = if @is_too_long { :too_long } else { :command(@text()) }
+    @erase_line()
+    return input
+  }
+
+  if byte == backspace or byte == delete {
+    @erase_character()
+  } else if byte == control_u {
+    @erase_line()
+  } else if byte == '\t' {
+    @keep(' ')
+  } else if byte >= ' ' {
+    @keep(byte)
+  }
+
+  none
+}
+
+// Returns the unfinished line. A byte that isn't UTF-8 becomes U+FFFD.
+pub fn LineEditor.text(self) -> Text {
+  var text = ""
+  for char in @typed.utf8_lossy().chars {
+    if not char.is_unsafe_to_print() { text.push_char(char) }
+  }
+
+  text
+}
+
+pub fn LineEditor.erase_character(edit self) {
+  if @typed.is_empty() { return }
+  @typed.truncate(last_character_start(@typed))
+}
+
+pub fn LineEditor.erase_line(edit self) {
+  @typed.clear()
+  @is_too_long = false
+}
+
+fn LineEditor.keep(edit self, byte: u8) {
+  if @typed.size < @max_size { @typed.push(byte) } else { @is_too_long = true }
+}
+
+// A control character is never part of a key's code, so that Enter always works.
+fn LineEditor.skips_as_key_code(edit self, byte: u8) -> Bool {
+  (next, is_skipped): (KeyCode, Bool) = match @key_code {
+    _ if byte == escape => (:after_escape, true)
+    :after_escape if byte is '[' | 'O' => (:inside, true)
+    :inside if byte is ' '..='?' => (:inside, true)
+    :inside if byte is '@'..='~' => (:outside, true)
+    else => (:outside, false)
+  }
+
+  @key_code = next
+  is_skipped
+}
+
+// A byte that isn't UTF-8 counts as a character.
+fn last_character_start(bytes: [u8]) -> Size {
+  require not bytes.is_empty()
+
+  for start in max(bytes.size - 4, 0)..bytes.size {
+    if bytes.decode_char(start) is some((_, size)) and start + size == bytes.size { return start }
+  }
+
+  bytes.size - 1
+}
