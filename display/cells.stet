@@ -1,0 +1,79 @@
+// Text as a list of characters that each carry their own style. The color codes are gone, so they
+// can't take up width or be cut in two, and any part of the text can be drawn by itself.
+
+import unicode
+import ../protocol/terminal { Colors }
+import ./style { Style }
+
+pub data Cell { char: Char, style: Style }
+
+const escape: Char = '\u{1b}'
+const bell: Char = '\u{7}'
+const tab_width = 8
+
+// Reads UTF-8 text with ANSI codes. The only control character in the result is LF. Codes other
+// than styles are left out, since they could move the cursor or reprogram the terminal.
+pub fn parse(bytes: [u8]) -> List<Cell> {
+  text = bytes.utf8_lossy()
+  var rest: Str = text, cells = List<Cell>(), style = Style {}, past_tab_stop = 0
+  while rest.next_char() is some(char) {
+    if char == escape {
+      if take_code(edit rest) is some(parameters) { style.apply(parameters) }
+    } else if char == '\n' {
+      cells.push(Cell { char, style })
+      past_tab_stop = 0
+    } else if char == '\t' {
+      cells.grow_by(tab_width - past_tab_stop, Cell { char: ' ', style })
+      past_tab_stop = 0
+    } else if not char.is_unsafe_to_print() {
+      cells.push(Cell { char, style })
+      past_tab_stop = (past_tab_stop + unicode.char_width(char)) % tab_width
+    }
+  }
+
+  cells
+}
+
+// Removes what follows an ESC (ECMA-48), and returns its parameters if it's a style.
+fn take_code(edit rest: Str) -> Str? {
+  if rest.strip_prefix("[") is some(sequence) {
+    (parameters, after) = unicode.split_prefix_where(sequence, char => char is ' '..='?')
+    rest = after
+    is_private = not parameters.bytes.all(byte => byte is '0'..='9' | ':' | ';')
+    return if take_final(edit rest) == 'm' and not is_private { parameters } else { none }
+  }
+
+  if rest.get(0) is some(']' | 'P' | 'X' | '^' | '_') {
+    // A string, such as a window's title. If it's never closed, it only costs the rest of its line.
+    rest =
+      unicode.split_prefix_where(rest, char => char != bell and char != escape and char != '\n').1
+  } else {
+    rest = unicode.split_prefix_where(rest, char => char is ' '..='/').1
+    _ = take_final(edit rest)
+  }
+
+  none
+}
+
+fn take_final(edit rest: Str) -> Char? {
+  if rest.get(0) is some('0'..='~') { rest.next_char() } else { none }
+}
+
+// Draws one row, which begins and ends in the standard style. It's UTF-8, which has no byte 255, so
+// nothing in it can be taken for a Telnet command.
+pub fn draw(row: [Cell], colors: Colors) -> Text {
+  var text = "", written = Style {}, shown = Style {}
+  for cell in row {
+    if cell.style != written {
+      written = cell.style
+      adapted = written.adapted_to(colors)
+      if adapted != shown { text.add(adapted.code()) }
+      shown = adapted
+    }
+
+    text.push_char(cell.char)
+  }
+
+  if shown != Style {} { text.add(Style {}.code()) }
+  text
+}
