@@ -1,9 +1,11 @@
 // The Telnet layer of a text game. The server keeps the sockets, and has a Session for each player.
 // It passes what it reads to `receive`, and writes what `output` returns.
 
+import ./display/cells { Cell, draw, parse }
+import ./display/wrap
 import ./protocol/line_editor { Input, LineEditor }
 import ./protocol/negotiation { Client, Negotiation }
-import ./protocol/wire { Decoder }
+import ./protocol/wire { Decoder, go_ahead, iac }
 
 // One player's connection.
 pub type Session {
@@ -11,6 +13,9 @@ pub type Session {
   negotiation: Negotiation,
   editor: LineEditor,
   outbox: List<u8>,
+  prompt: List<Cell> = [],
+  // If this is false, the cursor is at the start of an empty row.
+  is_prompt_drawn: Bool = false,
 }
 
 // Begins a session, whose first output asks for the client's window size and terminal type. A line
@@ -26,7 +31,10 @@ export fn Session.receive(edit self, bytes: [u8]) -> List<Input> {
   var inputs = List<Input>()
   for byte in bytes {
     match @decoder.push(byte) else continue {
-      :typed(key) => if @editor.push(key) is some(input) { inputs.push(input) }
+      :typed(key) => if @editor.push(key) is some(input) {
+        @is_prompt_drawn = false
+        inputs.push(input)
+      }
       :erase_character => @editor.erase_character()
       :erase_line => @editor.erase_line()
       :negotiation(verb, option) => @negotiation.receive(verb, option, edit @outbox)
@@ -35,6 +43,39 @@ export fn Session.receive(edit self, bytes: [u8]) -> List<Input> {
   }
 
   inputs
+}
+
+// Shows a message, which is UTF-8 with ANSI color codes. It's wrapped to the window, and begins and
+// ends on rows of its own. Its colors end with it.
+export fn Session.write(edit self, text: [u8]) {
+  message = parse(text)
+  if message.is_empty() { return }
+
+  @leave_prompt()
+  for row in wrap.rows(message, @client().width) { @draw_row(row) }
+}
+
+// Sets the prompt, which may have colors and several lines. There's none at first.
+export fn Session.set_prompt(edit self, text: [u8]) {
+  prompt = parse(text)
+  if prompt == @prompt { return }
+
+  @leave_prompt()
+  @prompt = prompt
+}
+
+// Draws the prompt, unless it's already showing. Call this at the end of each turn of the game, so
+// that a run of messages is followed by one prompt.
+export fn Session.show_prompt(edit self) {
+  if @is_prompt_drawn { return }
+  @is_prompt_drawn = true
+  rows = @prompt_rows(@prompt)
+  if rows.is_empty() { return }
+
+  @outbox.extend(rows.join("\r\n"))
+
+  // MUD clients hold back an unfinished row until this tells them that it's a prompt.
+  if @negotiation.speaks_telnet { @outbox.extend([iac, go_ahead]) }
 }
 
 // Returns the bytes that are waiting for the socket. They're valid until the next call that edits
@@ -54,3 +95,25 @@ export fn Session.client(self) -> Client { @negotiation.client() }
 // Whether the client has yet to answer the opening questions. Wait a moment for this to be false
 // before you greet a player, but not forever, since a raw connection never answers.
 export fn Session.is_negotiating(self) -> Bool { @negotiation.is_waiting() }
+
+fn Session.draw_row(edit self, row: [Cell]) {
+  @outbox.extend(draw(row, @client().colors))
+  @outbox.extend("\r\n")
+}
+
+// Moves to a fresh row. The old prompt isn't erased, since most clients keep an unfinished command
+// to themselves, and we couldn't put that back.
+fn Session.leave_prompt(edit self) {
+  if not @is_prompt_drawn { return }
+  @is_prompt_drawn = false
+  if not @prompt_rows(@prompt).is_empty() { @outbox.extend("\r\n") }
+}
+
+// Returns the rows of a prompt, followed by as much of a command as the client has sent.
+fn Session.prompt_rows(self, prompt: [Cell]) -> List<Text> {
+  client = @client()
+  line = prompt + parse(@editor.text())
+  var rows = wrap.rows(line, client.width).map(row => draw(row, client.colors))
+  if line.last()?.char == '\n' { rows.push("") }
+  rows
+}

@@ -4,6 +4,7 @@
 // "Interpret as command", which begins everything that isn't typing.
 pub const iac: u8 = 255
 pub const begin_subnegotiation: u8 = 250
+pub const go_ahead: u8 = 249
 pub const end_subnegotiation: u8 = 240
 
 // WILL and WONT are about an option of the sender's. DO and DONT are about one of the receiver's.
