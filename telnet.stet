@@ -2,6 +2,7 @@
 // It passes what it reads to `receive`, and writes what `output` returns.
 
 import ./display/cells { Cell, draw, parse }
+import ./display/pager { Pager }
 import ./display/wrap
 import ./protocol/line_editor { Input, LineEditor }
 import ./protocol/negotiation { Client, Negotiation }
@@ -13,10 +14,13 @@ pub type Session {
   negotiation: Negotiation,
   editor: LineEditor,
   outbox: List<u8>,
+  pager: Pager = Pager.new(),
   prompt: List<Cell> = [],
   // If this is false, the cursor is at the start of an empty row.
   is_prompt_drawn: Bool = false,
 }
+
+const more_prompt: List<Cell> = parse("\u{1b}[7m[Enter: more, q: stop]\u{1b}[0m ")
 
 // Begins a session, whose first output asks for the client's window size and terminal type. A line
 // of more than `max_command_size` bytes will be reported as `too_long`.
@@ -27,14 +31,12 @@ export fn Session.new(max_command_size: Size) -> Session {
 }
 
 // Takes bytes from the socket, in pieces of any size, and returns the lines that they finish.
+// While text is paused, a blank line or `q` is for the pager, and isn't returned.
 export fn Session.receive(edit self, bytes: [u8]) -> List<Input> {
   var inputs = List<Input>()
   for byte in bytes {
     match @decoder.push(byte) else continue {
-      :typed(key) => if @editor.push(key) is some(input) {
-        @is_prompt_drawn = false
-        inputs.push(input)
-      }
+      :typed(key) => if @type_key(key) is some(input) { inputs.push(input) }
       :erase_character => @editor.erase_character()
       :erase_line => @editor.erase_line()
       :negotiation(verb, option) => @negotiation.receive(verb, option, edit @outbox)
@@ -46,13 +48,34 @@ export fn Session.receive(edit self, bytes: [u8]) -> List<Input> {
 }
 
 // Shows a message, which is UTF-8 with ANSI color codes. It's wrapped to the window, and begins and
-// ends on rows of its own. Its colors end with it.
+// ends on rows of its own. Its colors end with it. What doesn't fit on the screen is paused until
+// the player presses Enter, and later messages wait behind it.
 export fn Session.write(edit self, text: [u8]) {
+  var message = parse(text)
+  last = message.last() else return
+  if last.char != '\n' { message.push(Cell { ..last, char: '\n' }) }
+
+  if @is_paused() {
+    @pager.add(message)
+  } else {
+    @leave_prompt()
+    @pager.add(message)
+    @fill_page()
+  }
+}
+
+// Shows a message at once, as `write` would, but without pausing and ahead of any paused text. Use
+// it for what the player didn't ask for, such as chat or an attack.
+export fn Session.interrupt(edit self, text: [u8]) {
+  claim @pager.held() == (old @pager).held()
+
   message = parse(text)
   if message.is_empty() { return }
 
   @leave_prompt()
-  for row in wrap.rows(message, @client().width) { @draw_row(row) }
+  rows = wrap.rows(message, @client().width)
+  for row in rows { @draw_row(row) }
+  @pager.count_rows(rows.size)
 }
 
 // Sets the prompt, which may have colors and several lines. There's none at first.
@@ -60,7 +83,7 @@ export fn Session.set_prompt(edit self, text: [u8]) {
   prompt = parse(text)
   if prompt == @prompt { return }
 
-  @leave_prompt()
+  if not @is_paused() { @leave_prompt() }
   @prompt = prompt
 }
 
@@ -69,7 +92,7 @@ export fn Session.set_prompt(edit self, text: [u8]) {
 export fn Session.show_prompt(edit self) {
   if @is_prompt_drawn { return }
   @is_prompt_drawn = true
-  rows = @prompt_rows(@prompt)
+  rows = @prompt_rows(@current_prompt())
   if rows.is_empty() { return }
 
   @outbox.extend(rows.join("\r\n"))
@@ -96,6 +119,37 @@ export fn Session.client(self) -> Client { @negotiation.client() }
 // before you greet a player, but not forever, since a raw connection never answers.
 export fn Session.is_negotiating(self) -> Bool { @negotiation.is_waiting() }
 
+// Returns how many characters are paused. This and the output grow for as long as the game writes
+// to a player who doesn't read, so a server should drop one who's too far behind.
+export fn Session.paused_size(self) -> Size { @pager.held().size }
+
+fn Session.is_paused(self) -> Bool { not @pager.held().is_empty() }
+
+// Returns the line that this key finishes, if it's for the game.
+fn Session.type_key(edit self, key: u8) -> Input? {
+  input = try @editor.push(key)
+  @is_prompt_drawn = false
+  @pager.begin_page()
+  if not @is_paused() { return input }
+
+  if input is :command(line) and line.trim().equals_no_case_ascii("q") {
+    @pager.discard()
+    return none
+  }
+
+  @fill_page()
+  if input is :command(line) and line.is_blank() { none } else { input }
+}
+
+// Draws held text until only the room for a prompt is left. A page has a row however small the
+// window is, so that Enter always gets somewhere.
+fn Session.fill_page(edit self) {
+  client = @client()
+  reserved = max(@prompt_rows(@prompt).size, @prompt_rows(more_prompt).size)
+  page_rows = max(client.height - reserved, 1)
+  while @pager.next_row(client.width, page_rows) is some(row) { @draw_row(row) }
+}
+
 fn Session.draw_row(edit self, row: [Cell]) {
   @outbox.extend(draw(row, @client().colors))
   @outbox.extend("\r\n")
@@ -106,7 +160,13 @@ fn Session.draw_row(edit self, row: [Cell]) {
 fn Session.leave_prompt(edit self) {
   if not @is_prompt_drawn { return }
   @is_prompt_drawn = false
-  if not @prompt_rows(@prompt).is_empty() { @outbox.extend("\r\n") }
+  row_count = @prompt_rows(@current_prompt()).size
+  if row_count > 0 { @outbox.extend("\r\n") }
+  @pager.count_rows(row_count)
+}
+
+fn Session.current_prompt(self) -> [Cell] {
+  if @is_paused() { more_prompt } else { @prompt }
 }
 
 // Returns the rows of a prompt, followed by as much of a command as the client has sent.

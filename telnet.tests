@@ -147,3 +147,131 @@ test "a raw connection gets no Telnet commands after the opening questions" {
   session.write("Hello.")
   expect session.shown() == "Hello.|> "
 }
+
+const more = "[Enter: more, q: stop] $"
+
+// Returns a session that has shown rows 1 to 3 of 8.
+fn paused() -> Session {
+  var session = connected(40, 4)
+  session.set_prompt("> ")
+  session.write("1\n2\n3\n4\n5\n6\n7\n8")
+  expect session.shown() == "1|2|3|{more}"
+  session
+}
+
+test "long text pauses at each screenful, and Enter resumes it" {
+  var session = paused()
+  expect session.receive("\r\n") == [] and session.shown() == "4|5|6|{more}"
+  expect session.receive(" \r\n") == [] and session.shown() == "7|8|> $"
+  expect session.receive("\r\nq\r\n") == [:command(""), :command("q")]
+}
+
+test "text that just fits isn't paused" {
+  var session = connected(40, 4)
+  session.write("1\n2\n3\n")
+  expect session.shown() == "1|2|3|" and session.paused_size() == 0
+}
+
+test "a page leaves room for a tall prompt, and counts an old one" {
+  var session = connected(40, 6)
+  session.set_prompt("9 hp\n> ")
+  _ = session.flush()
+  session.write("1\n2\n3")
+  expect session.shown() == "|1|2|{more}"
+}
+
+test "q drops the paused text" {
+  var session = paused()
+  expect session.receive("{each("q", " Q ")}\r\n") == [] and session.shown() == "> $"
+}
+
+test "a command reaches the game and turns the page, and its reply waits its turn" {
+  var session = paused()
+  expect session.receive("quaff\r\n") == [:command("quaff")]
+  session.write("Gulp.")
+  expect session.shown() == "4|5|6|{more}"
+  expect session.receive("\r\n") == [] and session.shown() == "7|8|Gulp.|> $"
+}
+
+test "a message or a new prompt doesn't disturb the pause" {
+  var session = paused()
+  session.write("9")
+  session.set_prompt("? ")
+  expect session.shown() == ""
+  expect session.receive("\r\n\r\n") == [] and session.shown() == "4|5|6|7|8|9|? $"
+}
+
+test "an interruption is shown at once, and never pauses" {
+  var session = paused()
+  session.interrupt("a\nb\nc\nd")
+  expect session.shown() == "|a|b|c|d|{more}"
+  expect session.receive("\r\n") == [] and session.shown() == "4|5|6|{more}"
+}
+
+test "text resumes in its own color, wrapped to the window as it is then" {
+  var session = connected(24, 2, "ansi")
+  session.write("\u{1b}[32mMoss covers every wall of this low and winding tunnel.")
+  expect session.shown().starts_with("^[0;32mMoss covers every wall^[0m|^[0;7m[Enter")
+  session.interrupt("\u{1b}[31mOuch!")
+  _ = session.receive(window_size(40, 2))
+  _ = session.flush()
+  _ = session.receive("\r\n")
+  expect session.shown() == "^[0;32mof this low and winding tunnel.^[0m|"
+}
+
+// A player's screen, which knows only what it's sent. The story is in digits, which nothing else
+// is.
+type Viewer { width: u8, height: u8, story: Text = "" }
+
+fn Viewer.watch(edit self, shown: Str) {
+  for row in shown.replace("$", "").split('|') { expect row.size <= @width }
+  for byte in shown.bytes {
+    if byte is '0'..='9' { @story.push(byte) }
+  }
+}
+
+type Columns = u8 where 2 <= it <= 40
+type Rows = u8 where 1 <= it <= 10
+
+type Step =
+  | write(List<(u32, Bool)>)
+  | interrupt
+  | enter
+  | command
+  | resize(Columns, Rows)
+  | new_prompt
+
+test "whatever happens during a pause, the story is shown once, in order" (steps: List<Step>) {
+  var session = connected(24, 4), viewer = Viewer { width: 24, height: 4 }, story = ""
+  for step in steps {
+    match step {
+      :write(words) => {
+        session.write(
+          words.map(((word, ends_line)) => "{word}{if ends_line { "\n" } else { " " }}").join("")
+        )
+        for (word, _) in words { story.add("{word}") }
+      }
+      :interrupt => session.interrupt("A bell rings somewhere far below.")
+      :enter => _ = session.receive("\r\n")
+      :command => expect session.receive("look\r\n") == [:command("look")]
+      :resize(width, height) => {
+        _ = session.receive(window_size(width, height))
+        viewer = Viewer { ..viewer, width, height }
+      }
+      :new_prompt => session.set_prompt("ready\n> ")
+    }
+
+    viewer.watch(session.shown())
+  }
+
+  while session.paused_size() > 0 {
+    expect session.receive("\r\n") == []
+    page = session.shown()
+    viewer.watch(page)
+
+    // A smaller window may not have room for a row and the pager's prompt.
+    if viewer.width >= 8 and viewer.height >= 4 { expect page.split('|').count() <= viewer.height }
+  }
+
+  expect viewer.story == story
+}
