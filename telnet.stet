@@ -87,6 +87,13 @@ export fn Session.set_prompt(edit self, text: [u8]) {
   @prompt = prompt
 }
 
+// Asks the client to stop showing what the player types, as for a password, or to show it again.
+// A client may refuse, and `client` says whether it has agreed.
+export fn Session.hide_input(edit self, is_hidden: Bool) {
+  @editor.hide(is_hidden)
+  @negotiation.hide_input(is_hidden, edit @outbox)
+}
+
 // Draws the prompt, unless it's already showing. Call this at the end of each turn of the game, so
 // that a run of messages is followed by one prompt.
 export fn Session.show_prompt(edit self) {
@@ -128,6 +135,9 @@ fn Session.is_paused(self) -> Bool { not @pager.held().is_empty() }
 // Returns the line that this key finishes, if it's for the game.
 fn Session.type_key(edit self, key: u8) -> Input? {
   input = try @editor.push(key)
+
+  // A client that hides typing hides Enter too.
+  if @client().is_input_hidden { @outbox.extend("\r\n") }
   @is_prompt_drawn = false
   @pager.begin_page()
   if not @is_paused() { return input }
@@ -172,7 +182,7 @@ fn Session.current_prompt(self) -> [Cell] {
 // Returns the rows of a prompt, followed by as much of a command as the client has sent.
 fn Session.prompt_rows(self, prompt: [Cell]) -> List<Text> {
   client = @client()
-  line = prompt + parse(@editor.text())
+  line = prompt + parse(@editor.visible_text())
   var rows = wrap.rows(line, client.width).map(row => draw(row, client.colors))
   if line.last()?.char == '\n' { rows.push("") }
   rows

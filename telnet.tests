@@ -275,3 +275,42 @@ test "whatever happens during a pause, the story is shown once, in order" (steps
 
   expect viewer.story == story
 }
+
+const do_echo: List<u8> = [255, 253, 1]
+const dont_echo: List<u8> = [255, 254, 1]
+
+test "a password is hidden, and only its Enter is echoed" {
+  var session = connected(40, 24)
+  session.hide_input(true)
+  session.hide_input(true)
+  expect session.flush() == [255, 251, 1]
+  expect session.receive(concat([do_echo, "xyzzy\r\n"])) == [:command("xyzzy")]
+  session.hide_input(false)
+  expect session.flush() == ['\r', '\n', 255, 252, 1]
+  expect session.receive(concat([dont_echo, "look\r\n"])) == [:command("look")]
+  expect session.flush() == []
+}
+
+test "half a password is never redrawn, even if the client refuses or the game stops hiding" {
+  var session = connected(40, 24)
+  session.set_prompt("> ")
+  _ = session.receive("xy")
+  session.hide_input(true)
+  _ = session.receive(concat([each(do_echo, dont_echo), "zz"]))
+  if each(true, false) { session.hide_input(false) }
+  _ = session.flush()
+  session.interrupt("Hurry.")
+  expect session.shown() == "|Hurry.|> $"
+  expect session.receive("y\r\n") == [:command("xyzzy")]
+}
+
+test "the line after a password is redrawn again" {
+  var session = connected(40, 24)
+  session.hide_input(true)
+  _ = session.receive("xyzzy\r\n")
+  session.hide_input(false)
+  _ = session.flush()
+  _ = session.receive("loo")
+  session.interrupt("Hello.")
+  expect session.shown() == "|Hello.|loo$"
+}

@@ -16,7 +16,14 @@ pub type LineEditor {
   is_too_long: Bool = false,
   is_after_return: Bool = false,
   key_code: KeyCode = :outside,
+  is_hiding: Bool = false,
+  // Whether any of this line was hidden. It stays secret even if hiding stops before it's finished.
+  is_secret: Bool = false,
 }
+  claim @is_secret or not @is_hiding
+  claim every method {
+    if old @is_secret and not @is_secret { @typed.is_empty() }
+  }
   // However much a player sends, this is all that we keep.
   claim @typed.size <= @max_size
 
@@ -50,8 +57,22 @@ pub fn LineEditor.push(edit self, byte: u8) -> Input? {
   none
 }
 
-// Returns the unfinished line. A byte that isn't UTF-8 becomes U+FFFD.
-pub fn LineEditor.text(self) -> Text {
+pub fn LineEditor.hide(edit self, is_hiding: Bool) {
+  claim @is_hiding == is_hiding
+
+  is_secret = is_hiding or (@is_secret and not @typed.is_empty())
+  (@is_hiding, @is_secret) = (is_hiding, is_secret)
+}
+
+// Returns the unfinished line, if it may be shown.
+pub fn LineEditor.visible_text(self) -> Text {
+  claim if @is_secret { result == "" }
+
+  if @is_secret { "" } else { @text() }
+}
+
+// A byte that isn't UTF-8 becomes U+FFFD.
+fn LineEditor.text(self) -> Text {
   var text = ""
   for char in @typed.utf8_lossy().chars {
     if not char.is_unsafe_to_print() { text.push_char(char) }
@@ -68,6 +89,7 @@ pub fn LineEditor.erase_character(edit self) {
 pub fn LineEditor.erase_line(edit self) {
   @typed.clear()
   @is_too_long = false
+  @is_secret = @is_hiding
 }
 
 fn LineEditor.keep(edit self, byte: u8) {
