@@ -1,6 +1,9 @@
 // The Telnet layer of a text game. The server keeps the sockets, and has a Session for each player.
 // It passes what it reads to `receive`, and writes what `output` returns.
 
+// Players are strangers, and a panic would end the whole server.
+must not panic
+
 import ./display/cells { Cell, draw, parse }
 import ./display/pager { Pager }
 import ./display/wrap

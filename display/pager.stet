@@ -1,16 +1,19 @@
 // Holds text until there's room for it on the screen. A row is only wrapped as it's taken, so text
 // that resumes fits the window as it is then.
 
-import ../protocol/negotiation { Width }
+import ../protocol/negotiation { Height, Width, max_window_size }
 import ./cells { Cell }
 import ./wrap { first_row, is_blank, width_of }
+
+// Counting stops at the height of the tallest window, since any page is full by then.
+pub type RowCount = Int where 0 <= it <= max_window_size
 
 pub type Pager {
   cells: List<Cell> = [],
   // The cells before this have been shown.
   start: Size = 0,
   // How many rows have been drawn since the player last pressed Enter.
-  pub readonly rows_used: Size = 0,
+  pub readonly rows_used: RowCount = 0,
 } where start <= cells.size
   // Nothing else disturbs the text that's held.
   claim every method except [add, next_row, discard] { @held() == (old self).held() }
@@ -29,7 +32,7 @@ pub fn Pager.add(edit self, text: [Cell]) {
 }
 
 // Takes the next row, unless there's none or the page is full.
-pub fn Pager.next_row(edit self, width: Width, page_rows: Int) -> List<Cell>? {
+pub fn Pager.next_row(edit self, width: Width, page_rows: Height) -> List<Cell>? {
   spec before = (old self).held()
 
   claim (result is none) == (before.size == 0 or old @rows_used >= page_rows)
@@ -64,6 +67,8 @@ pub fn Pager.discard(edit self) {
 }
 
 // Counts rows that were drawn without the pager, since they push its text up the screen too.
-pub fn Pager.count_rows(edit self, count: Size) { @rows_used += count }
+pub fn Pager.count_rows(edit self, count: Size) {
+  @rows_used = min(@rows_used + count, max_window_size)
+}
 
 pub fn Pager.begin_page(edit self) { @rows_used = 0 }

@@ -13,9 +13,12 @@ const window_size_code: u8 = 31    // RFC 1073
 const name_is: u8 = 0
 const send_name: u8 = 1
 
+// Each of a window's sizes is sent in two bytes.
+pub const max_window_size = 65_535
+
 // A row needs two columns to hold any character.
-pub type Width = Int where 2 <= it <= 65_535
-pub type Height = Int where 1 <= it <= 65_535
+pub type Width = Int where 2 <= it <= max_window_size
+pub type Height = Int where 1 <= it <= max_window_size
 
 // What a client has agreed to, or what's assumed until it does.
 pub data Client {
