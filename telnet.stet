@@ -22,6 +22,8 @@ pub type Session {
   // If this is false, the cursor is at the start of an empty row.
   is_prompt_drawn: Bool = false,
 }
+  // Interruptions and prompts leave paused text as it was.
+  claim every pub method except [receive, write] { @pager.held() == (old @pager).held() }
 
 const more_prompt: List<Cell> = parse("\u{1b}[7m[Enter: more, q: stop]\u{1b}[0m ")
 
@@ -54,6 +56,12 @@ export fn Session.receive(edit self, bytes: [u8]) -> List<Input> {
 // ends on rows of its own. Its colors end with it. What doesn't fit on the screen is paused until
 // the player presses Enter, and later messages wait behind it.
 export fn Session.write(edit self, text: [u8]) {
+  claim if (old self).is_paused() { @outbox == old @outbox }
+  claim if (old self).is_paused() {
+    spec before = (old @pager).held()
+    before.size <= @pager.held().size and @pager.held()[..before.size] == before
+  }
+
   var message = parse(text)
   last = message.last() else return
   if last.char != '\n' { message.push(Cell { ..last, char: '\n' }) }
@@ -70,8 +78,6 @@ export fn Session.write(edit self, text: [u8]) {
 // Shows a message at once, as `write` would, but without pausing and ahead of any paused text. Use
 // it for what the player didn't ask for, such as chat or an attack.
 export fn Session.interrupt(edit self, text: [u8]) {
-  claim @pager.held() == (old @pager).held()
-
   message = parse(text)
   if message.is_empty() { return }
 

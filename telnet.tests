@@ -140,7 +140,7 @@ test "the prompt is redrawn if it changes, and not for an empty message" {
   expect session.shown() == "|8 hp|What now?|$"
 }
 
-test "a raw connection gets no Telnet commands after the opening questions" {
+test "a raw connection gets a plain prompt, with no Telnet command after it" {
   var session = Session.new(100)
   _ = session.flush()
   session.set_prompt("\u{1b}[1m> ")

@@ -21,6 +21,7 @@ pub type LineEditor {
   is_secret: Bool = false,
 }
   claim @is_secret or not @is_hiding
+  claim every method except [hide] { @is_hiding == old @is_hiding }
   claim every method {
     if old @is_secret and not @is_secret { @typed.is_empty() }
   }
