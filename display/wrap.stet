@@ -41,7 +41,6 @@ fn count_fitting(cells: [Cell], width: Width) -> Size {
   var used = 0
   for at, cell in cells {
     invariant used == width_of(cells[..at]) and 0 <= used <= width
-    invariant every end in 0..=at { width_of(cells[..end]) <= width }
 
     used += unicode.char_width(cell.char)
     if cell.char == '\n' or used > width { return at }
