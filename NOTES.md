@@ -14,3 +14,20 @@
 5. After an interruption, I see my prompt again.
 6. My password is never sent back to my screen.
 7. Nothing that a player sends can crash the server.
+
+## Other rules
+- A client that gives no window size, or a size of 0, gets 80 columns and 24 rows. A width of 1 counts as 2.
+- A terminal gets no codes, 16 colors, 256 or 24-bit color, by its name or its MTTS flags. A name that we don't know gets 16.
+- With 16 colors, bright text is sent as bold, and a bright background as its dark form.
+- Only a client that begins with a name of its own, as MUD clients do, is asked for more names, up to three in all.
+- A client that withdraws an option goes back to 80 by 24, or to plain text. Options other than our three are refused.
+- All text is UTF-8 in both directions, whatever the client. A byte that isn't becomes U+FFFD.
+- A line ends at CR LF, CR NUL, CR or LF. Its spaces are kept, and a tab becomes a space.
+- Backspace, Delete, Ctrl-U and Telnet's erase and interrupt commands edit the line. Other control characters and arrow keys are left out.
+- A line that's too long is refused whole, and never cut short.
+- A subnegotiation lasts until IAC SE. It's ignored if it's damaged, or longer than 64 bytes.
+- In outgoing text, tabs stop at every 8th column, and other control characters and escape codes are left out. So are colors in the form with colons, such as `38:5:208`.
+- Rows break at spaces, and a word is only split if it's wider than the window. Widths are counted a character at a time, so a joined emoji may be miscounted.
+- A screenful is counted from the player's last Enter. It includes interruptions and old prompts, and leaves room for the prompt that's set when the text is written. It has at least one row.
+- An interruption begins on a new row, and leaves the old prompt on the screen. The new prompt is followed by any half-typed command that the client has sent, unless part of it was hidden.
+- A prompt is followed by Telnet's "go ahead", once the client has sent any negotiation.
