@@ -135,9 +135,23 @@ test "the prompt is redrawn if it changes, and not for an empty message" {
   _ = session.flush()
   session.set_prompt("9 hp> ")
   session.write("")
+  session.interrupt("\u{1b}[1m")
   expect session.shown() == ""
   session.set_prompt("8 hp\nWhat now?\n")
   expect session.shown() == "|8 hp|What now?|$"
+}
+
+test "prompts and interruptions get only the colors that the client has" {
+  (terminal, orange) = each(
+    ("dumb", ">"),
+    ("ansi", "^[0;1;33m>^[0m"),
+    ("xterm-256color", "^[0;38;5;208m>^[0m"),
+    ("xterm-direct", "^[0;38;2;255;135;0m>^[0m"),
+  )
+  var session = connected(40, 24, terminal)
+  session.set_prompt("\u{1b}[38;2;255;135;0m>")
+  session.interrupt("\u{1b}[38;2;255;135;0m>")
+  expect session.shown() == "{orange}|{orange}$"
 }
 
 test "a raw connection gets a plain prompt, with no Telnet command after it" {
@@ -180,9 +194,42 @@ test "a page leaves room for a tall prompt, and counts an old one" {
   expect session.shown() == "|1|2|{more}"
 }
 
+test "an interruption's rows count toward the screenful" {
+  var session = connected(24, 5)
+  session.interrupt("A bell rings somewhere far below.")
+  session.write("1\n2\n3")
+  expect session.shown() == "A bell rings somewhere|far below.|1|2|{more}"
+}
+
 test "q drops the paused text" {
   var session = paused()
   expect session.receive("{each("q", " Q ")}\r\n") == [] and session.shown() == "> $"
+}
+
+test "a line that only has a q in it doesn't drop the paused text" {
+  var session = paused()
+  line = each("qq", "quit", "a q")
+  expect session.receive("{line}\r\n") == [:command(line)] and session.shown() == "4|5|6|{more}"
+}
+
+test "an option request doesn't disturb the pause" {
+  var session = paused()
+  expect session.receive([255, u8(each(251..255)), each(1, 3, 24, 31)]) == []
+  expect session.flush().size <= 3 and session.paused_size() == "4\n5\n6\n7\n8\n".size
+  expect session.receive("\r\n") == [] and session.shown().starts_with("4|5|6|")
+}
+
+test "a q that's erased doesn't disturb the pause" {
+  var session = paused()
+  erase = each<List<u8>>([255, 244], [255, 247], [255, 248], [0x08], [0x15])
+  expect session.receive(concat(["q", erase])) == [] and session.shown() == ""
+  expect session.receive("\r\n") == [] and session.shown() == "4|5|6|{more}"
+}
+
+test "a line that's too long turns the page, even if it begins with q" {
+  var session = paused()
+  expect session.receive("q{" ".repeat(100)}\r\n") == [:too_long]
+  expect session.shown() == "4|5|6|{more}"
 }
 
 test "a command reaches the game and turns the page, and its reply waits its turn" {
@@ -302,6 +349,15 @@ test "half a password is never redrawn, even if the client refuses or the game s
   session.interrupt("Hurry.")
   expect session.shown() == "|Hurry.|> $"
   expect session.receive("y\r\n") == [:command("xyzzy")]
+}
+
+test "a password that's entered during a pause turns the page, and isn't sent back" {
+  var session = paused()
+  session.hide_input(true)
+  _ = session.flush()
+  (answer, enter) = each((do_echo, "|"), (dont_echo, ""))
+  expect session.receive(concat([answer, "xyzzy\r\n"])) == [:command("xyzzy")]
+  expect session.shown() == "{enter}4|5|6|{more}"
 }
 
 test "the line after a password is redrawn again" {

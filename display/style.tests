@@ -26,7 +26,7 @@ test "a style is ended whole, or a part at a time" {
 
 test "a code that's unknown or malformed changes nothing" {
   expect sent(
-    "31;{each("999", "4:3", "38", "38;5", "38;5;256", "38;2;1;4", "38;7;1", "58;5;1")}",
+    "31;{each("999", "4:3", "38", "38;5", "38;5;256", "38;2;1;4", "38;7;1", "48;7;1", "58;5;1", "58;7;1")}",
     :true_color,
   ) == "0;31"
   expect sent("999;31", :ansi16) == "0;31"

@@ -37,6 +37,17 @@ test "a client that agrees is asked for its terminal's name once" {
   expect negotiation.client() == Client { width: 80, height: 24, colors: :plain }
 }
 
+test "a MUD client is asked for three names, and no more" {
+  var negotiation = started()
+  question: List<u8> = [255, 250, 24, 1, 255, 240]
+  expect negotiation.reply_to(:will, 24) == question
+  expect negotiation.reply_to_payload(concat([[24, 0], "Mudlet"])) == question
+  expect negotiation.reply_to_payload(concat([[24, 0], "Mudlet 4"])) == question
+  expect negotiation.reply_to_payload(concat([[24, 0], "MTTS 9"])) == []
+  expect negotiation.reply_to_payload(concat([[24, 0], "MTTS 0"])) == []
+  expect negotiation.client().colors == :ansi256
+}
+
 test "a client that refuses gets plain text at 80 by 24, whatever it says afterward" {
   var negotiation = started()
   expect negotiation.reply_to(:wont, 31) == [] and negotiation.reply_to(:wont, 24) == []

@@ -13,6 +13,15 @@ test "an option that was refused can be offered later" {
   expect option.receive(true) == true and option.state == :on
 }
 
+test "an end that refuses to turn an option off isn't argued with" {
+  var option = Option.new()
+  _ = option.want(true)
+  expect option.receive(true) is none and option.want(false) == false
+  is_wanted_again = each(true, false)
+  expect option.want(is_wanted_again) is none and option.receive(true) is none
+  expect option.state == if is_wanted_again { State.on } else { State.off }
+}
+
 // One end of a connection, with the messages that are on their way to it.
 type End { option: Option = Option.new(), inbox: Deque<Bool> = Deque() }
 type Step = want(Bool) | deliver
