@@ -19,8 +19,9 @@ pub type Session {
   outbox: List<u8>,
   pager: Pager = Pager.new(),
   prompt: List<Cell> = [],
-  // If this is false, the cursor is at the start of an empty row.
-  is_prompt_drawn: Bool = false,
+  // How many rows the prompt took when it was drawn. If it isn't showing, this is none, and the
+  // cursor is at the start of an empty row.
+  drawn_prompt_rows: Size? = none,
 }
   // Interruptions and prompts leave paused text as it was.
   claim every pub method except [receive, write] { @pager.held() == (old @pager).held() }
@@ -106,9 +107,9 @@ export fn Session.hide_input(edit self, is_hidden: Bool) {
 // Draws the prompt, unless it's already showing. Call this at the end of each turn of the game, so
 // that a run of messages is followed by one prompt.
 export fn Session.show_prompt(edit self) {
-  if @is_prompt_drawn { return }
-  @is_prompt_drawn = true
+  if @drawn_prompt_rows is not none { return }
   rows = @prompt_rows(@current_prompt())
+  @drawn_prompt_rows = rows.size
   if rows.is_empty() { return }
 
   @outbox.extend(rows.join("\r\n"))
@@ -147,7 +148,7 @@ fn Session.type_key(edit self, key: u8) -> Input? {
 
   // A client that hides typing hides Enter too.
   if @client().is_input_hidden { @outbox.extend("\r\n") }
-  @is_prompt_drawn = false
+  @drawn_prompt_rows = none
   @pager.begin_page()
   if not @is_paused() { return input }
 
@@ -177,9 +178,10 @@ fn Session.draw_row(edit self, row: [Cell]) {
 // Moves to a fresh row. The old prompt isn't erased, since most clients keep an unfinished command
 // to themselves, and we couldn't put that back.
 fn Session.leave_prompt(edit self) {
-  if not @is_prompt_drawn { return }
-  @is_prompt_drawn = false
-  row_count = @prompt_rows(@current_prompt()).size
+  drawn_rows = @drawn_prompt_rows.take() else return
+
+  // The command may have grown since, but what was drawn is still there if it was erased or hidden.
+  row_count = max(drawn_rows, @prompt_rows(@current_prompt()).size)
   if row_count > 0 { @outbox.extend("\r\n") }
   @pager.count_rows(row_count)
 }

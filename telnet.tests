@@ -129,6 +129,17 @@ test "a half-typed command is redrawn with the prompt" {
   expect session.receive("k\r\n") == [:command("look")]
 }
 
+test "a message leaves the row of a redrawn command that has since been hidden or erased" {
+  var session = connected(40, 24)
+  _ = session.receive("loo")
+  session.interrupt("Hello.")
+  expect session.shown() == "|Hello.|loo$"
+  if each(true, false) { session.hide_input(true) } else { _ = session.receive([255, 248]) }
+  _ = session.flush()
+  session.interrupt("It rains.")
+  expect session.shown() == "|It rains.|"
+}
+
 test "the prompt is redrawn if it changes, and not for an empty message" {
   var session = connected(40, 24)
   session.set_prompt("9 hp> ")

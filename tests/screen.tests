@@ -1,0 +1,242 @@
+// Plays every call in any order, and watches what a player would see. Nothing here uses the
+// library's own decoding, wrapping or colors.
+
+import ../telnet { Session }
+
+// Each kind of text has characters of its own. The story is in digits, interruptions are made of
+// `bell`, and the player types x, or z while that's meant to be hidden.
+const bell = '龍'
+const orange = "\u{1b}[38;2;255;135;0m"
+const more = "[Enter:more,q:stop]"
+
+table Terminal | title: Str       | orange: Str {
+  plain        | "dumb"           | "0"
+  old          | "ansi"           | "0;1;33"
+  indexed      | "xterm-256color" | "0;38;5;208"
+  direct       | "xterm-direct"   | "0;38;2;255;135;0"
+}
+
+table Prompt | text: Str         | ink: Str {
+  empty      | ""                | ""
+  short      | "{orange}> "      | ">"
+  tall       | "{orange}hp\nmp>" | "hpmp>"
+}
+
+type Columns = u8 where 2 <= it <= 30
+type Rows = u8 where 1 <= it <= 8
+type Count = Int where 1 <= it <= 12
+type VerbCode = u8 where 251 <= it <= 254
+
+type Step =
+  | write(Count, Bool)
+  | interrupt(Count)
+  | set_prompt(Prompt)
+  | hide(Bool)
+  | show_prompt
+  | letters(Count)
+  | erase_line
+  | enter
+  | quit
+  | request(VerbCode, u8)
+  | resize(Columns, Rows)
+
+const max_command_size = 15
+
+// A player whose client shows only what the server sends, and the new row that Enter begins.
+type Player {
+  session: Session = Session.new(max_command_size),
+  terminal: Terminal,
+  width: Int = 0,
+  height: Int = 0,
+  column: Int = 0,
+  style: Text = "0",
+  rows_since_enter: Int = 0,
+  // What has been drawn since the last interruption, apart from spaces.
+  ink: Text = "",
+  // The part of the story that's been written, and is neither seen nor given up.
+  unread: Text = "",
+  next_word: Int = 1,
+  prompt: Prompt = :empty,
+  is_hiding: Bool = false,
+  typed: Int = 0,
+}
+
+fn Player.new(terminal: Terminal, width: Columns, height: Rows) -> Player {
+  var player = Player { terminal }
+  player.send(concat([[255, 251, 31, 255, 251, 24, 255, 250, 24, 0], terminal.title, [255, 240]]))
+  player.take_step(:resize(width, height))
+  player
+}
+
+fn Player.send(edit self, bytes: [u8]) {
+  _ = @session.receive(bytes)
+  @watch()
+}
+
+fn Player.take_step(edit self, step: Step) {
+  match step {
+    :write(count, has_lines) => {
+      words = List.filled_by(count, at => "{@next_word + at}")
+      @next_word += count
+      @unread.add(words.join(""))
+      @session.write(orange + words.join(if has_lines { "\n" } else { " " }))
+    }
+    :interrupt(count) => @interrupt(count)
+    :set_prompt(prompt) => {
+      @prompt = prompt
+      @session.set_prompt(prompt.text)
+    }
+    :hide(is_hiding) => {
+      @is_hiding = is_hiding
+      @session.hide_input(is_hiding)
+    }
+    :show_prompt => @session.show_prompt()
+    :letters(count) => {
+      @typed += count
+      @send((if @is_hiding { "z" } else { "x" }).repeat(count))
+    }
+    :erase_line => {
+      @typed = 0
+      @send([255, 248])
+    }
+    :enter => @enter("")
+    :quit => {
+      if @typed == 0 { @unread.clear() }
+      @enter("q")
+    }
+    // Withdrawing the size or the name would change what the screen should expect.
+    :request(verb, option) => if verb != 252 or option is not 24 | 31 { @send([255, verb, option]) }
+    :resize(width, height) => {
+      (@width, @height) = (width, height)
+      @send([255, 250, 31, 0, width, 0, height, 255, 240])
+    }
+  }
+
+  @watch()
+
+  // Text is only held back by a pause.
+  expect @unread.is_empty() == (@session.paused_size() == 0)
+}
+
+fn Player.interrupt(edit self, count: Count) {
+  @ink.clear()
+  @session.interrupt(orange + "{bell}".repeat(count))
+  @session.show_prompt()
+  @watch()
+  prompt = if @unread.is_empty() { @prompt.ink } else { more }
+  expect @ink.replace("x", "") == "{bell}".repeat(count) + prompt
+}
+
+fn Player.enter(edit self, line: Str) {
+  // A client that hides typing leaves the new row to the server, and that row isn't on the page.
+  if @session.client().is_input_hidden {
+    @rows_since_enter = -1
+  } else {
+    (@column, @rows_since_enter) = (0, 0)
+  }
+
+  @typed = 0
+  unread_before = @unread.size
+  @send("{line}\r\n")
+  expect unread_before == 0 or @unread.size < unread_before
+}
+
+// Reads all the output.
+fn Player.watch(edit self) {
+  output = copy @session.output()
+  @session.mark_sent(output.size)
+  var rest: Str = without_commands(output).into_text() else panic("it isn't UTF-8")
+  while rest.next_char() is some(char) {
+    if char == '\u{1b}' {
+      (code, after) = rest.cut('m')
+      @style = code.trim_prefix("[")
+      rest = after else panic("a code was cut short")
+      expect @terminal != :plain
+    } else if char == '\r' {
+      expect rest.next_char() == '\n' and @style == "0"
+      @column = 0
+      @rows_since_enter += 1
+    } else {
+      @see(char)
+    }
+  }
+}
+
+fn Player.see(edit self, char: Char) {
+  expect char != 'z' and not char.is_unsafe_to_print()
+  if char is '0'..='9' | '>' or char == bell { expect @style == @terminal.orange }
+
+  // An interruption begins on a new row.
+  if @ink.is_empty() and char == bell { expect @column == 0 }
+
+  if char is '0'..='9' {
+    expect @unread.starts_with("{char}")
+    @unread = @unread[1..]
+
+    // The page leaves a row for a prompt, but always has one row of its own.
+    expect @rows_since_enter == 0 or @rows_since_enter + 2 <= @height
+  }
+
+  if char != ' ' { @ink.push_char(char) }
+  @column += if char == bell { 2 } else { 1 }
+  expect @column <= @width
+}
+
+fn without_commands(output: [u8]) -> List<u8> {
+  var text = List<u8>(), at = 0
+  while at < output.size {
+    if output[at] != 255 {
+      text.push(output[at])
+      at += 1
+    } else {
+      at += match output[at + 1] {
+        249 => 2
+        250 => 6
+        251..=254 => 3
+        else => panic("an unknown command was sent")
+      }
+    }
+  }
+
+  text
+}
+
+fn play(terminal: Terminal, width: Columns, height: Rows, steps: [Step]) {
+  var player = Player.new(terminal, width, height)
+  for step in steps { player.take_step(step) }
+  while not player.unread.is_empty() { player.take_step(:enter) }
+}
+
+test "the screen keeps every rule, whatever the game and the player do" (
+  terminal: Terminal,
+  width: Columns,
+  height: Rows,
+  steps: List<Step>,
+) {
+  play(terminal, width, height, steps)
+}
+
+// Generated steps seldom meet in the order that a rare fault needs.
+test "the screen keeps every rule after any four steps" {
+  steps: List<Step> = [
+    :write(5, true),
+    :interrupt(2),
+    :set_prompt(:tall),
+    :hide(true),
+    :hide(false),
+    :show_prompt,
+    :letters(3),
+    :erase_line,
+    :enter,
+    :quit,
+    :request(253, 1),
+  ]
+
+  for first in steps {
+    for second in steps {
+      for third in steps {
+        for fourth in steps { play(:old, 24, 4, [first, second, third, fourth]) }
+      }
+    }
+  }
+}
