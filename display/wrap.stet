@@ -10,6 +10,43 @@ pub data Row { end: Size, next: Size }
 
 pub spec fn width_of(cells: [Cell]) -> Int { cells.sum(cell => unicode.char_width(cell.char)) }
 pub spec fn is_blank(cell: Cell) -> Bool { cell.char == ' ' or cell.char == '\n' }
+pub spec fn ink_of(cells: [Cell]) -> [Cell] { cells.filter(cell => not is_blank(cell)) }
+
+// The rows of a text, if it's never paused. All that's drawn is claimed to be some of these.
+pub spec fn rows_of(cells: [Cell], width: Width) -> [[Cell]] {
+  decreases cells.size
+
+  claim result.is_empty() == cells.is_empty()
+
+  if cells.is_empty() { return [] }
+  row = first_row(cells, width)
+  [cells[..row.end]] + rows_of(cells[row.next..], width)
+}
+
+// Every row fits, and is only one row.
+pub proof fn rows_fit(cells: [Cell], width: Width) {
+  decreases cells.size
+
+  claim every row in rows_of(cells, width) {
+    width_of(row) <= width and every cell in row { cell.char != '\n' }
+  }
+
+  if not cells.is_empty() { rows_fit(cells[first_row(cells, width).next..], width) }
+}
+
+// The rows have every character that can be seen, once, in order and in its own style.
+pub proof fn rows_lose_nothing(cells: [Cell], width: Width) {
+  decreases cells.size
+
+  claim rows_of(cells, width).flat_map(row => ink_of(row)) == ink_of(cells)
+
+  if not cells.is_empty() {
+    row = first_row(cells, width)
+    rows_lose_nothing(cells[row.next..], width)
+    prove cells == cells[..row.end] + cells[row.end..row.next] + cells[row.next..]
+    prove ink_of(cells[row.end..row.next]) == []
+  }
+}
 
 // Breaks at the last space that fits. A word is only split if it's wider than a whole row.
 pub fn first_row(cells: [Cell], width: Width) -> Row {
@@ -19,8 +56,25 @@ pub fn first_row(cells: [Cell], width: Width) -> Row {
   claim width_of(cells[..result.end]) <= width
   claim every i in 0..result.end { cells[i].char != '\n' }
 
-  // Nothing that could be seen is skipped.
+  // Nothing that could be seen is skipped, and nor is an empty line.
   claim every i in result.end..result.next { is_blank(cells[i]) }
+  claim every i in result.end..result.next - 1 { cells[i].char != '\n' }
+
+  // A word is only split if it fills a row by itself.
+  claim if result.end == result.next and result.end < cells.size {
+    width_of(cells[..result.end + 1]) > width
+      and every i in 0..=result.end { not is_blank(cells[i]) }
+  }
+
+  // No later word of the line would have fitted.
+  claim if cells[result.next - 1].char != '\n' {
+    every end in result.next + 1..=cells.size {
+      if end == cells.size or is_blank(cells[end]) { width_of(cells[..end]) > width }
+    }
+  }
+
+  claim never panics
+  claim terminates
 
   fit = count_fitting(cells, width)
   if fit == cells.size { return Row { end: fit, next: fit } }
@@ -68,8 +122,13 @@ fn end_of_break(cells: [Cell], space: Size) -> Size {
 
 // Returns every row of the text.
 pub fn rows(cells: [Cell], width: Width) -> List<[Cell]> {
+  claim result == rows_of(cells, width)
+  claim every row in result { width_of(row) <= width } by { rows_fit(cells, width) }
+
   var rest = cells, found = List<[Cell]>()
   while not rest.is_empty() {
+    invariant found + rows_of(rest, width) == rows_of(cells, width)
+
     row = first_row(rest, width)
     found.push(rest[..row.end])
     rest = rest[row.next..]
