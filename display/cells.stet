@@ -14,6 +14,8 @@ const tab_width = 8
 // Reads UTF-8 text with ANSI codes. The only control character in the result is LF. Codes other
 // than styles are left out, since they could move the cursor or reprogram the terminal.
 pub fn parse(bytes: [u8]) -> List<Cell> {
+  claim every cell in result { cell.char == '\n' or not cell.char.is_unsafe_to_print() }
+
   text = bytes.utf8_lossy()
   var rest: Str = text, cells = List<Cell>(), style = Style {}, past_tab_stop = 0
   while rest.next_char() is some(char) {
@@ -59,11 +61,40 @@ fn take_final(edit rest: Str) -> Char? {
   if rest.get(0) is some('0'..='~') { rest.next_char() } else { none }
 }
 
+// What's sent for a row: its characters, and a code wherever the style that the client can show
+// changes. The last code goes back to the standard style.
+pub spec fn drawing_of(row: [Cell], colors: Colors) -> [u8] {
+  opaque
+
+  open_drawing_of(row, colors) + code_between(last_style(row, colors), Style {})
+}
+
+spec fn open_drawing_of(row: [Cell], colors: Colors) -> [u8] {
+  last = row.last() else return []
+  before = row[..row.size - 1]
+  code = code_between(last_style(before, colors), last.style.adapted_to(colors))
+  open_drawing_of(before, colors) + code + "{last.char}"
+}
+
+spec fn last_style(row: [Cell], colors: Colors) -> Style {
+  last = row.last() else return Style {}
+  last.style.adapted_to(colors)
+}
+
+spec fn code_between(before: Style, after: Style) -> [u8] {
+  if before == after { [] } else { after.code() }
+}
+
 // Draws one row, which begins and ends in the standard style. It's UTF-8, which has no byte 255, so
 // nothing in it can be taken for a Telnet command.
 pub fn draw(row: [Cell], colors: Colors) -> Text {
+  claim result == drawing_of(row, colors)
+
   var text = "", written = Style {}, shown = Style {}
-  for cell in row {
+  for at, cell in row {
+    invariant text == open_drawing_of(row[..at], colors)
+    invariant shown == last_style(row[..at], colors) and shown == written.adapted_to(colors)
+
     if cell.style != written {
       written = cell.style
       adapted = written.adapted_to(colors)

@@ -59,8 +59,24 @@ fn take_color(edit codes: Deque<u8?>) -> Color? {
 
 fn take_code(edit codes: Deque<u8?>) -> u8? { try codes.pop_front() }
 
+spec fn Color.is_one_of(self, colors: Colors) -> Bool {
+  match self {
+    :standard => true
+    :indexed(index) => colors is :ansi256 | :true_color or (colors == :ansi16 and index < 8)
+    :rgb(_) => colors == :true_color
+  }
+}
+
 // Returns the nearest style that a client can show.
 pub fn Style.adapted_to(self, colors: Colors) -> Style {
+  claim result.foreground.is_one_of(colors) and result.background.is_one_of(colors)
+  claim if colors == :plain { result == Style {} }
+
+  // A style that the client can show is left as it is.
+  claim if colors != :plain and @foreground.is_one_of(colors) and @background.is_one_of(colors) {
+    result == self
+  }
+
   match colors {
     :plain => Style {}
     :ansi16 => @in_16_colors()
@@ -156,6 +172,9 @@ fn distance(a: Rgb, b: Rgb) -> Int {
 
 // Returns the code that sets this style, whatever the style was before.
 pub fn Style.code(self) -> Text {
+  claim never panics
+  claim terminates
+
   var code = "\u{1b}[0"
   for number in 1..=9 {
     if ((@attributes >> number) & 1) != 0 { code.add(";{number}") }
