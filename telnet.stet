@@ -4,11 +4,12 @@
 // Players are strangers, and a panic would end the whole server.
 must not panic
 
-import ./display/cells { Cell, draw, parse }
+import ./display/cells { Cell, draw, drawing_of, parse }
+import ./display/page { page_of, rest_of, row_count_of }
 import ./display/pager { Pager }
 import ./display/wrap
 import ./protocol/line_editor { Input, LineEditor }
-import ./protocol/negotiation { Client, Negotiation }
+import ./protocol/negotiation { Client, Height, Negotiation, max_window_size }
 import ./protocol/wire { Decoder, go_ahead, iac }
 
 // One player's connection.
@@ -57,10 +58,23 @@ export fn Session.receive(edit self, bytes: [u8]) -> List<Input> {
 // ends on rows of its own. Its colors end with it. What doesn't fit on the screen is paused until
 // the player presses Enter, and later messages wait behind it.
 export fn Session.write(edit self, text: [u8]) {
-  claim if (old self).is_paused() { @outbox == old @outbox }
-  claim if (old self).is_paused() {
-    spec before = (old @pager).held()
-    before.size <= @pager.held().size and @pager.held()[..before.size] == before
+  spec before = old self
+  spec added = with_line_end(parse(text))
+
+  // It waits behind any paused text.
+  claim if before.is_paused() or added.is_empty() {
+    @outbox == before.outbox and @pager.held() == before.pager.held() + added
+  }
+
+  // Otherwise as many of its rows are sent as the page has room for, and the rest is paused.
+  claim if not before.is_paused() and not added.is_empty() {
+    spec used = min(before.pager.rows_used + before.showing_prompt_rows(), max_window_size)
+    spec room = before.page_rows() - used
+    @outbox
+        == before.outbox + new_row(before.showing_prompt_rows()) + page_of(added, @client(), room)
+      and @pager.held() == rest_of(added, @client().width, room)
+      and @pager.rows_used == used + row_count_of(added, @client().width, room)
+      and @drawn_prompt_rows is none
   }
 
   var message = parse(text)
@@ -161,16 +175,44 @@ fn Session.type_key(edit self, key: u8) -> Input? {
   if input is :command(line) and line.is_blank() { none } else { input }
 }
 
-// Draws held text until only the room for a prompt is left. A page has a row however small the
-// window is, so that Enter always gets somewhere.
+// Draws held text until the page is full.
 fn Session.fill_page(edit self) {
+  spec room = (old self).page_rows() - old @pager.rows_used
+  spec text = (old @pager).held()
+  spec width = (old self).client().width
+  spec all_sent = old @outbox + page_of(text, (old self).client(), room)
+  spec all_rows = old @pager.rows_used + row_count_of(text, width, room)
+
+  claim @outbox == all_sent and @pager.rows_used == all_rows
+  claim @pager.held() == rest_of(text, width, room)
+
   client = @client()
+  page_rows = @page_rows()
+  loop {
+    spec room_left = page_rows - @pager.rows_used
+
+    invariant @outbox + page_of(@pager.held(), client, room_left) == all_sent
+    invariant @pager.rows_used + row_count_of(@pager.held(), width, room_left) == all_rows
+    invariant rest_of(@pager.held(), width, room_left) == rest_of(text, width, room)
+
+    @draw_row(@pager.next_row(client.width, page_rows) else break)
+  }
+}
+
+// A page leaves room for either prompt. But it has a row however small the window is, so that Enter
+// always gets somewhere.
+fn Session.page_rows(self) -> Height {
+  spec tallest = max(@prompt_rows(@prompt).size, @prompt_rows(more_prompt).size)
+
+  claim if tallest < @client().height { result + tallest == @client().height } else { result == 1 }
+
   reserved = max(@prompt_rows(@prompt).size, @prompt_rows(more_prompt).size)
-  page_rows = max(client.height - reserved, 1)
-  while @pager.next_row(client.width, page_rows) is some(row) { @draw_row(row) }
+  max(@client().height - reserved, 1)
 }
 
 fn Session.draw_row(edit self, row: [Cell]) {
+  claim @outbox == old @outbox + drawing_of(row, @client().colors) + "\r\n"
+
   @outbox.extend(draw(row, @client().colors))
   @outbox.extend("\r\n")
 }
@@ -178,12 +220,20 @@ fn Session.draw_row(edit self, row: [Cell]) {
 // Moves to a fresh row. The old prompt isn't erased, since most clients keep an unfinished command
 // to themselves, and we couldn't put that back.
 fn Session.leave_prompt(edit self) {
-  drawn_rows = @drawn_prompt_rows.take() else return
-
-  // The command may have grown since, but what was drawn is still there if it was erased or hidden.
-  row_count = max(drawn_rows, @prompt_rows(@current_prompt()).size)
+  row_count = @showing_prompt_rows()
+  @drawn_prompt_rows = none
   if row_count > 0 { @outbox.extend("\r\n") }
   @pager.count_rows(row_count)
+}
+
+// Returns how many rows of the screen the prompt is taking up.
+fn Session.showing_prompt_rows(self) -> Size {
+  claim if @drawn_prompt_rows is some(drawn) { result >= drawn } else { result == 0 }
+
+  drawn_rows = @drawn_prompt_rows else return 0
+
+  // The command may have grown since, but what was drawn is still there if it was erased or hidden.
+  max(drawn_rows, @prompt_rows(@current_prompt()).size)
 }
 
 fn Session.current_prompt(self) -> [Cell] {
@@ -197,4 +247,14 @@ fn Session.prompt_rows(self, prompt: [Cell]) -> List<Text> {
   var rows = wrap.rows(line, client.width).map(row => draw(row, client.colors))
   if line.last()?.char == '\n' { rows.push("") }
   rows
+}
+
+// What's sent to get past a prompt of so many rows.
+spec fn new_row(prompt_rows: Int) -> [u8] {
+  if prompt_rows > 0 { "\r\n" } else { [] }
+}
+
+spec fn with_line_end(text: [Cell]) -> [Cell] {
+  last = text.last() else return []
+  if last.char == '\n' { text } else { text + [Cell { char: '\n', style: last.style }] }
 }

@@ -24,7 +24,7 @@ pub fn Pager.held(self) -> [Cell] { @cells[@start..] }
 
 // Adds text after what's held.
 pub fn Pager.add(edit self, text: [Cell]) {
-  claim @held() == (old self).held() + text
+  claim @held() == (old self).held() + text and @rows_used == old @rows_used
 
   // Waiting until half has been shown keeps the cost of moving the rest in proportion.
   if @start > @cells.size / 2 { self = Pager { cells: @held(), rows_used: @rows_used } }
@@ -50,6 +50,12 @@ pub fn Pager.next_row(edit self, width: Width, page_rows: Height) -> List<Cell>?
 
   claim if result is some(row) { width_of(row) <= width and @rows_used == old @rows_used + 1 }
 
+  // It breaks where the text would if it had never been paused.
+  claim if result is some(row) {
+    spec first = first_row(before, width)
+    row == before[..first.end] and @held() == before[first.next..]
+  }
+
   if @held().is_empty() or @rows_used >= page_rows { return none }
   row = first_row(@held(), width)
   shown = copy @held()[..row.end]
@@ -61,7 +67,7 @@ pub fn Pager.next_row(edit self, width: Width, page_rows: Height) -> List<Cell>?
 
 // Throws away what's held, and frees its memory.
 pub fn Pager.discard(edit self) {
-  claim @held().is_empty()
+  claim @held().is_empty() and @rows_used == old @rows_used
 
   self = Pager { rows_used: @rows_used }
 }
