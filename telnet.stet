@@ -5,7 +5,7 @@
 must not panic
 
 import ./display/cells { Cell, draw, drawing_of, parse }
-import ./display/page { page_of, rest_of, row_count_of }
+import ./display/page { page_of, rest_of, row_count_of, lines_of, whole_of }
 import ./display/pager { Pager }
 import ./display/wrap
 import ./protocol/line_editor { Input, LineEditor }
@@ -18,14 +18,20 @@ pub type Session {
   negotiation: Negotiation,
   editor: LineEditor,
   outbox: List<u8>,
-  pager: Pager = Pager.new(),
+  pager: Pager,
   prompt: List<Cell> = [],
   // How many rows the prompt took when it was drawn. If it isn't showing, this is none, and the
   // cursor is at the start of an empty row.
   drawn_prompt_rows: Size? = none,
 }
-  // Interruptions and prompts leave paused text as it was.
-  claim every pub method except [receive, write] { @pager.held() == (old @pager).held() }
+
+// A call that's added later can't use the pager to change paused text. Each of today's calls also
+// claims what it does to it. A `claim every method` on Session would say both, but the C header
+// lists such a claim as not proved even when it is.
+claim never uses Pager.new except [Session.new]
+claim never uses Pager.add except [Session.write]
+claim never uses Pager.next_row except [Session.write, Session.receive]
+claim never uses Pager.discard except [Session.write, Session.receive]
 
 const more_prompt: List<Cell> = parse("\u{1b}[7m[Enter: more, q: stop]\u{1b}[0m ")
 
@@ -34,7 +40,8 @@ const more_prompt: List<Cell> = parse("\u{1b}[7m[Enter: more, q: stop]\u{1b}[0m 
 export fn Session.new(max_command_size: Size) -> Session {
   var outbox = List<u8>()
   negotiation = Negotiation.start(edit outbox)
-  Session { decoder: Decoder.new(), negotiation, editor: LineEditor.new(max_command_size), outbox }
+  editor = LineEditor.new(max_command_size)
+  Session { decoder: Decoder.new(), negotiation, editor, outbox, pager: Pager.new() }
 }
 
 // Takes bytes from the socket, in pieces of any size, and returns the lines that they finish.
@@ -68,7 +75,7 @@ export fn Session.write(edit self, text: [u8]) {
 
   // Otherwise as many of its rows are sent as the page has room for, and the rest is paused.
   claim if not before.is_paused() and not added.is_empty() {
-    spec used = min(before.pager.rows_used + before.showing_prompt_rows(), max_window_size)
+    spec used = before.rows_used_after(before.showing_prompt_rows())
     spec room = before.page_rows() - used
     @outbox
         == before.outbox + new_row(before.showing_prompt_rows()) + page_of(added, @client(), room)
@@ -76,6 +83,8 @@ export fn Session.write(edit self, text: [u8]) {
       and @pager.rows_used == used + row_count_of(added, @client().width, room)
       and @drawn_prompt_rows is none
   }
+
+  claim @has_input_of(before) and @prompt == before.prompt
 
   var message = parse(text)
   last = message.last() else return
@@ -93,17 +102,57 @@ export fn Session.write(edit self, text: [u8]) {
 // Shows a message at once, as `write` would, but without pausing and ahead of any paused text. Use
 // it for what the player didn't ask for, such as chat or an attack.
 export fn Session.interrupt(edit self, text: [u8]) {
+  spec before = old self
+  spec added = parse(text)
+
+  // All of it is sent, from a new row, and counts toward the screenful. The prompt is then due
+  // again.
+  claim if added.is_empty() {
+    self == before
+  } else {
+    spec left = before.showing_prompt_rows()
+    @outbox == before.outbox + new_row(left) + whole_of(added, @client())
+      and @pager.rows_used
+        == before.rows_used_after(left + wrap.rows_of(added, @client().width).size)
+      and @drawn_prompt_rows is none
+  }
+
+  claim @pager.held() == before.pager.held()
+  claim @has_input_of(before) and @prompt == before.prompt
+
   message = parse(text)
   if message.is_empty() { return }
 
   @leave_prompt()
+  spec sent = @outbox
   rows = wrap.rows(message, @client().width)
-  for row in rows { @draw_row(row) }
+  for at, row in rows {
+    invariant @outbox == sent + lines_of(rows[..at], @client().colors)
+
+    @draw_row(row)
+  }
+
   @pager.count_rows(rows.size)
 }
 
 // Sets the prompt, which may have colors and several lines. There's none at first.
 export fn Session.set_prompt(edit self, text: [u8]) {
+  spec before = old self
+
+  claim @prompt == parse(text)
+
+  // A new prompt is due on a new row, unless the pager's is showing in its place.
+  claim if @prompt == before.prompt or before.is_paused() {
+    self == Session { ..before, prompt: @prompt }
+  } else {
+    spec left = before.showing_prompt_rows()
+    @outbox == before.outbox + new_row(left)
+      and @pager.rows_used == before.rows_used_after(left)
+      and @drawn_prompt_rows is none
+  }
+
+  claim @pager.held() == before.pager.held() and @has_input_of(before)
+
   prompt = parse(text)
   if prompt == @prompt { return }
 
@@ -114,6 +163,8 @@ export fn Session.set_prompt(edit self, text: [u8]) {
 // Asks the client to stop showing what the player types, as for a password, or to show it again.
 // A client may refuse, and `client` says whether it has agreed.
 export fn Session.hide_input(edit self, is_hidden: Bool) {
+  claim @editor.is_hiding == is_hidden and @pager == old @pager
+
   @editor.hide(is_hidden)
   @negotiation.hide_input(is_hidden, edit @outbox)
 }
@@ -121,6 +172,24 @@ export fn Session.hide_input(edit self, is_hidden: Bool) {
 // Draws the prompt, unless it's already showing. Call this at the end of each turn of the game, so
 // that a run of messages is followed by one prompt.
 export fn Session.show_prompt(edit self) {
+  spec before = old self
+
+  claim if before.drawn_prompt_rows is not none {
+    self == before
+  } else {
+    spec due = before.prompt_rows(if before.is_paused() { more_prompt } else { before.prompt })
+    spec ending: [u8] = if @negotiation.speaks_telnet and not due.is_empty() {
+      [255, 249]
+    } else {
+      []
+    }
+
+    @outbox == before.outbox + due.join("\r\n") + ending and @drawn_prompt_rows == due.size
+  }
+
+  claim @pager == before.pager
+  claim @has_input_of(before) and @prompt == before.prompt
+
   if @drawn_prompt_rows is not none { return }
   rows = @prompt_rows(@current_prompt())
   @drawn_prompt_rows = rows.size
@@ -139,6 +208,8 @@ export fn Session.output(self) -> [u8] { @outbox }
 // Removes the first `count` bytes of the output, which the socket has taken.
 export fn Session.mark_sent(edit self, count: Size) {
   require count <= @outbox.size, "more bytes were marked as sent than `output` returned"
+
+  claim @outbox == (old @outbox)[count..] and self == Session { ..old self, outbox: @outbox }
 
   @outbox.remove_range(0, count)
 }
@@ -242,11 +313,26 @@ fn Session.current_prompt(self) -> [Cell] {
 
 // Returns the rows of a prompt, followed by as much of a command as the client has sent.
 fn Session.prompt_rows(self, prompt: [Cell]) -> List<Text> {
+  spec whole = prompt + parse(@editor.visible_text())
+  spec drawn = wrap.rows_of(whole, @client().width).map(row => drawing_of(row, @client().colors))
+
+  // After a line break, the cursor waits on an empty row.
+  claim result == if whole.last()?.char == '\n' { drawn + [[]] } else { drawn }
+
   client = @client()
   line = prompt + parse(@editor.visible_text())
   var rows = wrap.rows(line, client.width).map(row => draw(row, client.colors))
   if line.last()?.char == '\n' { rows.push("") }
   rows
+}
+
+// Whether all that the client has typed and agreed to is as it was.
+spec fn Session.has_input_of(self, before: Session) -> Bool {
+  @decoder == before.decoder and @negotiation == before.negotiation and @editor == before.editor
+}
+
+spec fn Session.rows_used_after(self, more_rows: Int) -> Int {
+  min(@pager.rows_used + more_rows, max_window_size)
 }
 
 // What's sent to get past a prompt of so many rows.

@@ -16,7 +16,7 @@ pub type LineEditor {
   is_too_long: Bool = false,
   is_after_return: Bool = false,
   key_code: KeyCode = :outside,
-  is_hiding: Bool = false,
+  pub readonly is_hiding: Bool = false,
   // Whether any of this line was hidden. It stays secret even if hiding stops before it's finished.
   is_secret: Bool = false,
 }

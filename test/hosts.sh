@@ -1,8 +1,12 @@
 #!/bin/sh
-# Builds the library for C, and runs its callers' tests. It runs in the package's folder.
+# Releases the library for C, and runs its callers' tests. It runs in the package's folder.
 set -eu
 
-stet build --lib c telnet.stet -o dist/c
+stet release --lib c telnet.stet -o dist/c
+
+# The header is where a C programmer reads what's proved, so it has to agree with README.md.
+grep -q 'Claims proved' dist/c/telnet.h
+if grep -A1 'not proved\|claims are weak' dist/c/telnet.h; then exit 1; fi
 
 cc -O2 -Wall -Wextra -Werror -iquote dist/c hosts/c/check.c dist/c/libtelnet.a -pthread -o dist/check
 dist/check
