@@ -47,15 +47,34 @@ export fn Session.new(max_command_size: Size) -> Session {
 // Takes bytes from the socket, in pieces of any size, and returns the lines that they finish.
 // While text is paused, a blank line or `q` is for the pager, and isn't returned.
 export fn Session.receive(edit self, bytes: [u8]) -> List<Input> {
+  spec before = (old @pager).held()
+
+  // It does just what `receive_byte` claims, for each byte in turn.
+  claim (old self).after_bytes(bytes) is some(after)
+    and after.session == self
+    and after.inputs == result
+
+  // Only the end of a line moves paused text, and only from its front.
+  claim if not bytes.has('\r') and not bytes.has('\n') {
+    @pager == old @pager and result.is_empty()
+  }
+
+  claim @pager.held().size <= before.size
+    and @pager.held() == before[before.size - @pager.held().size..]
+
   var inputs = List<Input>()
-  for byte in bytes {
-    match @decoder.push(byte) else continue {
-      :typed(key) => if @type_key(key) is some(input) { inputs.push(input) }
-      :erase_character => @editor.erase_character()
-      :erase_line => @editor.erase_line()
-      :negotiation(verb, option) => @negotiation.receive(verb, option, edit @outbox)
-      :subnegotiation(payload) => @negotiation.receive_subnegotiation(payload, edit @outbox)
+  for at, byte in bytes {
+    invariant (old self).after_bytes(bytes[..at]) is some(after)
+      and after.session == self
+      and after.inputs == inputs
+    invariant if not bytes.has('\r') and not bytes.has('\n') {
+      @pager == old @pager and inputs.is_empty()
     }
+
+    invariant @pager.held().size <= before.size
+      and @pager.held() == before[before.size - @pager.held().size..]
+
+    if @receive_byte(byte) is some(input) { inputs.push(input) }
   }
 
   inputs
@@ -227,7 +246,52 @@ export fn Session.paused_size(self) -> Size { @pager.held().size }
 
 fn Session.is_paused(self) -> Bool { not @pager.held().is_empty() }
 
-// Returns the line that this key finishes, if it's for the game.
+// Returns the line that this byte finishes, if it's for the game.
+fn Session.receive_byte(edit self, byte: u8) -> Input? {
+  spec before = old self
+  spec is_enter = before.decoder.state == :typing and before.editor.is_ended_by(byte)
+  spec entered = before.editor.line()
+  spec text = before.pager.held()
+  spec echoed = before.outbox + if before.client().is_input_hidden { "\r\n" } else { "" }
+
+  // Nothing but Enter touches the screenful or the paused text.
+  claim if not is_enter {
+    result is none and @pager == before.pager and @drawn_prompt_rows == before.drawn_prompt_rows
+  }
+
+  claim if is_enter and before.is_paused() and is_quit(entered) {
+    result is none and @outbox == echoed and @pager.held().is_empty() and @pager.rows_used == 0
+  }
+
+  // Any other line turns the page, if there is one, and reaches the game unless that's all it's
+  // for.
+  claim if is_enter and not (before.is_paused() and is_quit(entered)) {
+    @outbox == echoed + page_of(text, @client(), @page_rows())
+      and @pager.held() == rest_of(text, @client().width, @page_rows())
+      and @pager.rows_used == row_count_of(text, @client().width, @page_rows())
+      and result == if before.is_paused() and is_blank(entered) { none } else { some(entered) }
+  }
+
+  claim if is_enter {
+    @editor == before.editor.after_line(byte)
+      and @decoder == before.decoder
+      and @negotiation == before.negotiation
+      and @drawn_prompt_rows is none
+  }
+
+  claim @prompt == before.prompt
+
+  match try @decoder.push(byte) {
+    :typed(key) => return @type_key(key)
+    :erase_character => @editor.erase_character()
+    :erase_line => @editor.erase_line()
+    :negotiation(verb, option) => @negotiation.receive(verb, option, edit @outbox)
+    :subnegotiation(payload) => @negotiation.receive_subnegotiation(payload, edit @outbox)
+  }
+
+  none
+}
+
 fn Session.type_key(edit self, key: u8) -> Input? {
   input = try @editor.push(key)
 
@@ -343,4 +407,31 @@ spec fn new_row(prompt_rows: Int) -> [u8] {
 spec fn with_line_end(text: [Cell]) -> [Cell] {
   last = text.last() else return []
   if last.char == '\n' { text } else { text + [Cell { char: '\n', style: last.style }] }
+}
+
+// The two lines that are for the pager.
+spec fn is_quit(input: Input) -> Bool {
+  input is :command(line) and (line.trim() == "q" or line.trim() == "Q")
+}
+
+spec fn is_blank(input: Input) -> Bool { input is :command(line) and line.is_blank() }
+
+spec data Received { session: Session, inputs: List<Input> }
+
+// What `receive_byte` makes of each byte in turn. It's none only if memory runs out.
+spec fn Session.after_bytes(self, bytes: [u8]) -> Received? {
+  last = bytes.last() else return Received { session: self, inputs: [] }
+  earlier = try @after_bytes(bytes[..bytes.size - 1])
+  (session, input) = try earlier.session.after_byte(last)
+  Received {
+    session,
+    inputs: if input is some(line) { earlier.inputs + [line] } else { earlier.inputs },
+  }
+}
+
+// Only proofs call this, since they can't call a function that edits.
+fn Session.after_byte(self, byte: u8) -> (Session, Input?)? {
+  var session = copy self
+  input = session.receive_byte(byte)
+  (session, input)
 }

@@ -37,10 +37,15 @@ pub fn LineEditor.new(max_size: Size) -> LineEditor { LineEditor { max_size } }
 
 // Returns the line that this byte ends, if any. A line ends at CR LF, CR NUL, CR or LF.
 pub fn LineEditor.push(edit self, byte: u8) -> Input? {
+  claim result == if (old self).is_ended_by(byte) { some((old self).line()) } else { none }
+
+  // Nothing of a line is kept once it has ended.
+  claim if result is not none { self == (old self).after_line(byte) }
+
   was_after_return = replace(edit @is_after_return, byte == '\r')
   if @skips_as_key_code(byte) or (byte == '\n' and was_after_return) { return none }
   if byte is '\r' | '\n' {
-    input: Input = if @is_too_long { :too_long } else { :command(@text()) }
+    input = @line()
     @erase_line()
     return input
   }
@@ -56,6 +61,24 @@ pub fn LineEditor.push(edit self, byte: u8) -> Input? {
   }
 
   none
+}
+
+pub spec fn LineEditor.is_ended_by(self, byte: u8) -> Bool {
+  byte == '\r' or (byte == '\n' and not @is_after_return)
+}
+
+pub spec fn LineEditor.after_line(self, ending: u8) -> LineEditor {
+  LineEditor {
+    max_size: @max_size,
+    is_after_return: ending == '\r',
+    is_hiding: @is_hiding,
+    is_secret: @is_hiding,
+  }
+}
+
+// Returns what Enter would give now.
+pub fn LineEditor.line(self) -> Input {
+  if @is_too_long { :too_long } else { :command(@text()) }
 }
 
 pub fn LineEditor.hide(edit self, is_hiding: Bool) {
