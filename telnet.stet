@@ -4,13 +4,15 @@
 // Players are strangers, and a panic would end the whole server.
 must not panic
 
+part laws/commands
+
 import ./display/cells { Cell, draw, drawing_of, parse }
 import ./display/page { page_of, rest_of, row_count_of, lines_of, whole_of }
 import ./display/pager { Pager }
 import ./display/wrap
 import ./protocol/line_editor { Input, LineEditor }
 import ./protocol/negotiation { Client, Height, Negotiation, max_window_size }
-import ./protocol/wire { Decoder, go_ahead, iac }
+import ./protocol/wire { Decoder, Verb, go_ahead, iac }
 
 // One player's connection.
 pub type Session {

@@ -48,8 +48,14 @@ test "output waits until the socket has taken it" {
 }
 
 type Letter = u8 where 'a' <= it <= 'z'
-type Verb = u8 where 251 <= it <= 254
-type Piece = letter(Letter) | enter | request(Verb, u8) | subnegotiation(List<u8>) | no_operation
+type VerbCode = u8 where 251 <= it <= 254
+
+type Piece =
+  | letter(Letter)
+  | enter
+  | request(VerbCode, u8)
+  | subnegotiation(List<u8>)
+  | no_operation
 
 test "commands are exactly what was typed, however the stream is mixed and split" (
   pieces: List<Piece>,
@@ -77,7 +83,7 @@ test "commands are exactly what was typed, however the stream is mixed and split
   expect inputs == typed
 }
 
-test "a connection that's looped back to itself falls silent" (noise: List<(Verb, u8)>) {
+test "a connection that's looped back to itself falls silent" (noise: List<(VerbCode, u8)>) {
   var session = Session.new(100)
   for (verb, option) in noise { _ = session.receive([255, verb, option]) }
   for _ in 0..4 { expect session.receive(session.flush()) == [] }

@@ -42,6 +42,11 @@ pub fn LineEditor.push(edit self, byte: u8) -> Input? {
   // Nothing of a line is kept once it has ended.
   claim if result is not none { self == (old self).after_line(byte) }
 
+  // An ordinary character is added to the line, or else the whole line will be refused.
+  claim if old @key_code == :outside and byte >= ' ' and byte != delete {
+    if old @typed.size < @max_size { @typed == old @typed + [byte] } else { @is_too_long }
+  }
+
   was_after_return = replace(edit @is_after_return, byte == '\r')
   if @skips_as_key_code(byte) or (byte == '\n' and was_after_return) { return none }
   if byte is '\r' | '\n' {
@@ -97,6 +102,8 @@ pub fn LineEditor.visible_text(self) -> Text {
 
 // A byte that isn't UTF-8 becomes U+FFFD.
 fn LineEditor.text(self) -> Text {
+  claim every byte in result.bytes { byte >= ' ' and byte != delete and byte != 255 }
+
   var text = ""
   for char in @typed.utf8_lossy().chars {
     if not char.is_unsafe_to_print() { text.push_char(char) }

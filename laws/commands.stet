@@ -1,0 +1,63 @@
+// Negotiation never gets into a command. Each function makes the real calls, and returns whether
+// its rule held.
+
+part of telnet
+
+// The lines, the output and the session are the same wherever the network splits the stream.
+pub fn splitting_changes_nothing(start: Session, bytes: [u8], cut: Size) -> ProofOnly<Bool> {
+  require cut <= bytes.size
+  claim result
+
+  proof split_at(start, bytes, cut)
+  var whole = copy start, split = copy start
+  inputs = whole.receive(bytes)
+  first = split.receive(bytes[..cut])
+  second = split.receive(bytes[cut..])
+  proof_only(whole == split and inputs == first + second)
+}
+
+proof fn split_at(start: Session, bytes: [u8], cut: Int) {
+  require 0 <= cut <= bytes.size
+  decreases bytes.size
+
+  claim if start.after_bytes(bytes[..cut]) is some(first)
+      and first.session.after_bytes(bytes[cut..]) is some(second) {
+    start.after_bytes(bytes)
+      == Received { session: second.session, inputs: first.inputs + second.inputs }
+  }
+
+  if cut < bytes.size { split_at(start, bytes[..bytes.size - 1], cut) }
+}
+
+// An option request neither ends the line that's being typed nor changes it.
+pub fn a_request_leaves_the_line_alone(take session: Session, verb: Verb, option: u8) -> Bool {
+  require session.decoder.state == :typing
+  claim result
+
+  editor = copy session.editor
+  session.receive([255]).is_empty()
+    and session.receive([verb.code]).is_empty()
+    and session.receive([option]).is_empty()
+    and session.editor == editor
+    and session.decoder.state == :typing
+}
+
+// Nor does a subnegotiation, whatever its length and contents.
+pub fn a_subnegotiation_leaves_the_line_alone(take session: Session, payload: [u8]) -> Bool {
+  require session.decoder.state == :typing
+  claim result
+
+  editor = copy session.editor
+  if not session.receive([255]).is_empty() or not session.receive([250]).is_empty() { return false }
+  for byte in payload {
+    invariant session.decoder.state == :in_subnegotiation and session.editor == editor
+
+    if not session.receive([byte]).is_empty() { return false }
+    if byte == 255 and not session.receive([255]).is_empty() { return false }
+  }
+
+  session.receive([255]).is_empty()
+    and session.receive([240]).is_empty()
+    and session.editor == editor
+    and session.decoder.state == :typing
+}
