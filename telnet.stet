@@ -4,7 +4,7 @@
 // Players are strangers, and a panic would end the whole server.
 must not panic
 
-part laws/commands
+part laws/commands, laws/password
 
 import ./display/cells { Cell, draw, drawing_of, parse }
 import ./display/page { page_of, rest_of, row_count_of, lines_of, whole_of }
@@ -91,7 +91,9 @@ export fn Session.write(edit self, text: [u8]) {
 
   // It waits behind any paused text.
   claim if before.is_paused() or added.is_empty() {
-    @outbox == before.outbox and @pager.held() == before.pager.held() + added
+    self == Session { ..before, pager: @pager }
+      and @pager.held() == before.pager.held() + added
+      and @pager.rows_used == before.pager.rows_used
   }
 
   // Otherwise as many of its rows are sent as the page has room for, and the rest is paused.

@@ -39,6 +39,11 @@ test "Telnet's own erase commands edit the line" {
   expect session.receive(['x', 255, 248, 'n', 'y', 255, 247, '\n']) == [:command("n")]
 }
 
+test "erasing the line forgets half of a key's code" {
+  var session = Session.new(100)
+  expect session.receive(concat(["\u{1b}[", [255, 244], "look\n"])) == [:command("look")]
+}
+
 test "output waits until the socket has taken it" {
   var session = Session.new(100)
   session.mark_sent(4)

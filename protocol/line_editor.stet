@@ -81,6 +81,15 @@ pub spec fn LineEditor.after_line(self, ending: u8) -> LineEditor {
   }
 }
 
+pub spec fn LineEditor.is_empty(self) -> Bool { @typed.is_empty() }
+
+pub spec fn LineEditor.differs_only_in_secret(self, other: LineEditor) -> Bool {
+  self == other
+    or (@is_secret
+      and self
+        == LineEditor { ..other, typed: @typed, is_too_long: @is_too_long, key_code: @key_code })
+}
+
 // Returns what Enter would give now.
 pub fn LineEditor.line(self) -> Input {
   if @is_too_long { :too_long } else { :command(@text()) }
@@ -95,7 +104,7 @@ pub fn LineEditor.hide(edit self, is_hiding: Bool) {
 
 // Returns the unfinished line, if it may be shown.
 pub fn LineEditor.visible_text(self) -> Text {
-  claim if @is_secret { result == "" }
+  claim if @is_secret { result == "" } else { result == @text() }
 
   if @is_secret { "" } else { @text() }
 }
@@ -120,6 +129,7 @@ pub fn LineEditor.erase_character(edit self) {
 pub fn LineEditor.erase_line(edit self) {
   @typed.clear()
   @is_too_long = false
+  @key_code = :outside
   @is_secret = @is_hiding
 }
 

@@ -1,0 +1,175 @@
+// A password is never sent back. Each function makes the real calls in two sessions that have
+// different secrets, and returns whether they still differ in nothing else, such as their output.
+
+part of telnet
+
+// Whatever password is entered, the session is the same afterward. So nothing that's sent, then or
+// later, depends on it. The exception is that during a pause, a hidden line can be for the pager.
+pub fn a_password_leaves_no_trace(start: Session, first: [u8], second: [u8]) -> Bool {
+  require start.editor.is_hiding, start.decoder.state == :typing
+  require first.all(key => is_in_line(key)), second.all(key => is_in_line(key))
+  claim result
+
+  var one = after_typing(start, first), other = after_typing(start, second)
+  is_for_pager = one.has_line_for_pager() or other.has_line_for_pager()
+  _ = one.receive("\r")
+  _ = other.receive("\r")
+  is_for_pager or one == other
+}
+
+fn after_typing(start: Session, keys: [u8]) -> Session {
+  proved require start.editor.is_hiding, start.decoder.state == :typing
+  proved require keys.all(key => is_in_line(key))
+  claim result == Session { ..start, editor: result.editor }
+  claim result.editor.after_line('\r') == start.editor.after_line('\r')
+
+  var session = copy start
+  for key in keys {
+    invariant session == Session { ..start, editor: session.editor }
+    invariant session.editor.after_line('\r') == start.editor.after_line('\r')
+
+    _ = session.receive([key])
+  }
+
+  session
+}
+
+// The rest are about a password that's half typed. Together they cover every call that edits.
+pub fn typing_shows_no_secret(
+  take one: Session,
+  take other: Session,
+  key: u8,
+  other_key: u8,
+) -> ProofOnly<Bool> {
+  proved require one.differs_only_in_secret(other)
+  require one.editor.is_hiding, one.decoder.state == :typing, is_in_line(key), is_in_line(other_key)
+  claim result
+
+  _ = one.receive([key])
+  _ = other.receive([other_key])
+  proof_only(one.differs_only_in_secret(other))
+}
+
+pub fn receive_shows_no_secret(
+  take one: Session,
+  take other: Session,
+  byte: u8,
+) -> ProofOnly<Bool> {
+  proved require one.differs_only_in_secret(other)
+  proved require not (one.decoder.state == :typing and one.editor.is_ended_by(byte))
+  claim result
+
+  _ = one.receive([byte])
+  _ = other.receive([byte])
+  proof_only(one.differs_only_in_secret(other))
+}
+
+pub fn enter_shows_no_secret(take one: Session, take other: Session, byte: u8) -> ProofOnly<Bool> {
+  proved require one.differs_only_in_secret(other)
+  proved require one.decoder.state == :typing and one.editor.is_ended_by(byte)
+  claim result
+
+  if one.has_line_for_pager() or other.has_line_for_pager() { return proof_only(true) }
+  _ = one.receive([byte])
+  _ = other.receive([byte])
+  if not one.has_room_of(other) { return proof_only(false) }
+  proof_only(one.differs_only_in_secret(other))
+}
+
+pub fn write_shows_no_secret(
+  take one: Session,
+  take other: Session,
+  text: [u8],
+) -> ProofOnly<Bool> {
+  proved require one.differs_only_in_secret(other)
+  claim result
+
+  if not one.has_room_of(other) { return proof_only(false) }
+  one.write(text)
+  other.write(text)
+  proof_only(one.differs_only_in_secret(other))
+}
+
+pub fn interrupt_shows_no_secret(
+  take one: Session,
+  take other: Session,
+  text: [u8],
+) -> ProofOnly<Bool> {
+  proved require one.differs_only_in_secret(other)
+  claim result
+
+  if not one.has_room_of(other) { return proof_only(false) }
+  one.interrupt(text)
+  other.interrupt(text)
+  proof_only(one.differs_only_in_secret(other))
+}
+
+pub fn set_prompt_shows_no_secret(
+  take one: Session,
+  take other: Session,
+  text: [u8],
+) -> ProofOnly<Bool> {
+  proved require one.differs_only_in_secret(other)
+  claim result
+
+  one.set_prompt(text)
+  other.set_prompt(text)
+  proof_only(one.differs_only_in_secret(other))
+}
+
+pub fn show_prompt_shows_no_secret(take one: Session, take other: Session) -> ProofOnly<Bool> {
+  proved require one.differs_only_in_secret(other)
+  claim result
+
+  one.show_prompt()
+  other.show_prompt()
+  proof_only(one.differs_only_in_secret(other))
+}
+
+pub fn mark_sent_shows_no_secret(
+  take one: Session,
+  take other: Session,
+  count: Size,
+) -> ProofOnly<Bool> {
+  proved require one.differs_only_in_secret(other)
+  require count <= one.outbox.size, count <= other.outbox.size
+  claim result
+
+  one.mark_sent(count)
+  other.mark_sent(count)
+  proof_only(one.differs_only_in_secret(other))
+}
+
+// When hiding stops, a line stays secret only if some of it has been typed.
+pub fn hide_input_shows_no_secret(
+  take one: Session,
+  take other: Session,
+  is_hidden: Bool,
+) -> ProofOnly<Bool> {
+  proved require one.differs_only_in_secret(other)
+  proved require is_hidden or not (one.editor.is_empty() or other.editor.is_empty())
+  claim result
+
+  one.hide_input(is_hidden)
+  other.hide_input(is_hidden)
+  proof_only(one.differs_only_in_secret(other))
+}
+
+fn is_in_line(key: u8) -> Bool { key is not '\r' | '\n' | 255 }
+
+spec fn Session.differs_only_in_secret(self, other: Session) -> Bool {
+  @editor.differs_only_in_secret(other.editor)
+    and @pager.held() == other.pager.held()
+    and @pager.rows_used == other.pager.rows_used
+    and self == Session { ..other, editor: @editor, pager: @pager }
+}
+
+fn Session.has_line_for_pager(self) -> Bool {
+  :command(line) = @editor.line() else return false
+  @is_paused() and (line.is_blank() or line.trim() == "q" or line.trim() == "Q")
+}
+
+// The laws compare these by real calls, since a proof can't suppose that its own calls return.
+fn Session.has_room_of(self, other: Session) -> Bool {
+  @page_rows() == other.page_rows() and @showing_prompt_rows() == other.showing_prompt_rows()
+}
