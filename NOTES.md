@@ -5,6 +5,7 @@
 - **Does a client that names no terminal get color?** It has agreed to nothing, so it gets plain text.
 - **Is echo for more than passwords?** Here it isn't. The server only offers to echo in order to hide typing, and otherwise refuses, so that clients keep their own line editing.
 - **What does a command do while text is paused?** It reaches the game, and also turns the page. Only `q` throws paused text away.
+- **What ends a loop in which every request is for a change?** Ignoring requests for the current setting doesn't. If a client turns an option off and on before we've answered, and then acknowledges each answer, they go round forever. So a client may turn each option on unasked 100 times in a connection, and is then refused. The number is our choice. A client that asks again whenever it's refused is still refused each time, since Telnet requires an answer.
 
 ## Rules that must always hold
 1. Negotiation never loops. A request for the current setting gets no reply.

@@ -81,7 +81,7 @@ pub fn Negotiation.receive(edit self, verb: Verb, code: u8, edit out: List<u8>) 
   } else if side == :theirs and code == terminal_type_code {
     was_on = @terminal_type.state == :on
     send(@terminal_type.receive(is_on), side, code, edit out)
-    if not is_on {
+    if @terminal_type.state != :on {
       @terminal = Terminal.unnamed()
     } else if not was_on {
       @terminal = Terminal.asked()

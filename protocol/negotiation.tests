@@ -56,6 +56,32 @@ test "a client that refuses gets plain text at 80 by 24, whatever it says afterw
   expect negotiation.client() == Client {} and not negotiation.is_waiting()
 }
 
+test "a client may turn an option back on 100 times, and is then refused" {
+  var negotiation = started()
+  expect negotiation.reply_to(:wont, 24) == []
+  for _ in 0..100 {
+    expect negotiation.reply_to(:will, 24) == [255, 253, 24, 255, 250, 24, 1, 255, 240]
+    expect negotiation.reply_to(:wont, 24) == [255, 254, 24]
+  }
+
+  expect negotiation.reply_to(:will, 24) == [255, 254, 24]
+  expect negotiation.reply_to_payload(concat([[24, 0], "Mudlet"])) == []
+  expect negotiation.client().colors == :plain
+}
+
+test "a password can still be hidden once the client has used up its restarts" {
+  var negotiation = started(), out = List<u8>()
+  negotiation.hide_input(true, edit out)
+  for _ in 0..200 {
+    _ = negotiation.reply_to(:dont, 1) + negotiation.reply_to(:do, 1)
+  }
+
+  expect not negotiation.client().is_input_hidden
+  negotiation.hide_input(false, edit out)
+  negotiation.hide_input(true, edit out)
+  expect negotiation.reply_to(:do, 1) == [] and negotiation.client().is_input_hidden
+}
+
 test "every other option is refused, and a refusal isn't answered" {
   var negotiation = started()
   code = u8(each(0..256))

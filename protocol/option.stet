@@ -4,7 +4,19 @@
 // In the last two, we've sent a request, and the next message is its answer.
 pub type State = off | on | asked_on | asked_off
 
-pub type Option { pub readonly state: State = :off, pub readonly is_wanted: Bool = false }
+// If the other end turns an option off and on before we've answered, and then acknowledges our
+// answers, each message is a request for a change, and they go round forever (RFC 1143). Only a
+// refusal ends that. The limit is far more than a player would reach by changing their settings.
+const max_restarts = 100
+
+type RestartCount = Int where 0 <= it <= max_restarts
+
+pub type Option {
+  pub readonly state: State = :off,
+  pub readonly is_wanted: Bool = false,
+  // How many more times the other end may turn it on without being asked to.
+  pub readonly restarts_left: RestartCount = max_restarts,
+}
   // The other end can't turn on what we don't want.
   claim @state != :on or @is_wanted
 
@@ -25,7 +37,7 @@ pub fn Option.want(edit self, is_wanted: Bool) -> Bool? {
     return none
   }
 
-  self = Option { state: if is_wanted { :asked_on } else { :asked_off }, is_wanted }
+  self = Option { ..self, state: if is_wanted { :asked_on } else { :asked_off }, is_wanted }
   is_wanted
 }
 
@@ -37,12 +49,17 @@ pub fn Option.receive(edit self, is_on: Bool) -> Bool? {
   }
 
   // A request for a change is always answered.
-  claim if old @state == :off and is_on { result == @is_wanted }
+  claim if old @state == :off and is_on { result == (@is_wanted and old @restarts_left > 0) }
   claim if old @state == :on and not is_on { result == false }
 
   // We never ask again for what was just refused.
   claim if old @state == :asked_on and not is_on { result is none and @state == :off }
   claim @is_wanted == old @is_wanted
+
+  if @state == :off and is_on and @is_wanted {
+    if @restarts_left == 0 { return false }
+    @restarts_left -= 1
+  }
 
   (state, reply) = respond(@state, is_on, @is_wanted)
   @state = state
