@@ -4,14 +4,14 @@
 // Players are strangers, and a panic would end the whole server.
 must not panic
 
-part laws/commands, laws/password
+part laws/commands, laws/negotiation, laws/password
 
 import ./display/cells { Cell, draw, drawing_of, parse }
 import ./display/page { page_of, rest_of, row_count_of, lines_of, whole_of }
 import ./display/pager { Pager }
 import ./display/wrap
 import ./protocol/line_editor { Input, LineEditor }
-import ./protocol/negotiation { Client, Height, Negotiation, max_window_size }
+import ./protocol/negotiation { Client, Height, Negotiation, answer_to, max_window_size }
 import ./protocol/wire { Decoder, Verb, go_ahead, iac }
 
 // One player's connection.
@@ -284,6 +284,20 @@ fn Session.receive_byte(edit self, byte: u8) -> Input? {
   }
 
   claim @prompt == before.prompt
+
+  // Nothing else is sent but replies to negotiation. They run out, unless they're refusals.
+  claim if not is_enter and before.decoder.state is not :after_verb(_) | :after_inner_iac {
+    @outbox == before.outbox and @negotiation == before.negotiation
+  }
+
+  claim before.outbox.is_prefix_of(@outbox)
+  claim @negotiation.bytes_left() <= before.negotiation.bytes_left()
+  claim is_enter
+    or @outbox.size + @negotiation.bytes_left()
+      <= before.outbox.size + before.negotiation.bytes_left()
+    or (before.decoder.state is :after_verb(verb)
+      and verb is :will | :do
+      and @outbox == before.outbox + answer_to(verb, byte, false))
 
   match try @decoder.push(byte) {
     :typed(key) => return @type_key(key)

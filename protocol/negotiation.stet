@@ -1,7 +1,7 @@
 // The server's side of the three options that we support. Each method adds what it has to say to
 // `out`.
 
-import ./option { Option }
+import ./option { Option, State }
 import ./terminal { Colors, Terminal }
 import ./wire { Verb, begin_subnegotiation, end_subnegotiation, iac }
 
@@ -70,6 +70,28 @@ pub fn Negotiation.receive(edit self, verb: Verb, code: u8, edit out: List<u8>) 
   // A request for the current setting gets no reply, whichever option it names.
   claim if (old self).is_current_setting(verb, code) { out == old out }
 
+  // A request for a change gets one answer, and what's agreed is then in force. Only agreeing to
+  // the terminal's type is followed by anything more.
+  spec option = (old self).option_named(verb, code)
+  claim if (old self).is_request_for_change(verb, code) {
+    spec is_agreed = verb is :will | :do and option.is_wanted and option.restarts_left > 0
+    spec question: [u8] = if is_agreed and code == 24 { [255, 250, 24, 1, 255, 240] } else { [] }
+    out == old out + answer_to(verb, code, is_agreed) + question
+      and @option_named(verb, code).state == if is_agreed { State.on } else { State.off }
+  }
+
+  // An answer to our own request is taken, and isn't acknowledged.
+  claim if option.state == :asked_on and option.is_wanted {
+    @option_named(verb, code).state == (if verb is :will | :do { State.on } else { State.off })
+      and out
+        == old out + if verb == :will and code == 24 { [255, 250, 24, 1, 255, 240] } else { [] }
+  }
+
+  // The replies run out, unless they're refusals.
+  claim (old out).is_prefix_of(out) and @bytes_left() <= (old self).bytes_left()
+  claim out.size + @bytes_left() <= old out.size + (old self).bytes_left()
+    or (verb is :will | :do and out == old out + answer_to(verb, code, false))
+
   @speaks_telnet = true
   is_on = verb is :will | :do
   side: Side = if verb is :will | :wont { :theirs } else { :ours }
@@ -93,7 +115,7 @@ pub fn Negotiation.receive(edit self, verb: Verb, code: u8, edit out: List<u8>) 
 }
 
 // Every option is off, apart from those of our three that have been agreed or asked for.
-spec fn Negotiation.is_current_setting(self, verb: Verb, code: u8) -> Bool {
+pub spec fn Negotiation.is_current_setting(self, verb: Verb, code: u8) -> Bool {
   match verb {
     :will =>
       (code == 31 and @window_size.state == :on) or (code == 24 and @terminal_type.state == :on)
@@ -104,8 +126,47 @@ spec fn Negotiation.is_current_setting(self, verb: Verb, code: u8) -> Bool {
   }
 }
 
+// While we're waiting for an answer, the next message is that, and not a request.
+pub spec fn Negotiation.is_request_for_change(self, verb: Verb, code: u8) -> Bool {
+  not @is_current_setting(verb, code) and not @option_named(verb, code).is_waiting()
+}
+
+// Any other option is like one that we never want.
+spec fn Negotiation.option_named(self, verb: Verb, code: u8) -> Option {
+  match (verb, code) {
+    (:do | :dont, 1) => @echo
+    (:will | :wont, 24) => @terminal_type
+    (:will | :wont, 31) => @window_size
+    else => Option.new()
+  }
+}
+
+pub spec fn answer_to(verb: Verb, code: u8, is_on: Bool) -> [u8] {
+  match verb {
+    :will | :wont => [255, if is_on { 253 } else { 254 }, code]
+    :do | :dont => [255, if is_on { 251 } else { 252 }, code]
+  }
+}
+
+// The most that a client can still get from us, apart from refusals. An answer takes 3 bytes, and a
+// question takes 6. Each time that the terminal's type is turned on, we may ask three questions.
+pub spec fn Negotiation.bytes_left(self) -> Int {
+  3 * (@echo.replies_left() + @terminal_type.replies_left() + @window_size.replies_left())
+    + 6 * (@terminal.questions_left() + 3 * @terminal_type.starts_left())
+}
+
 // Ignores a subnegotiation that's malformed, or whose option is off.
 pub fn Negotiation.receive_subnegotiation(edit self, payload: [u8], edit out: List<u8>) {
+  claim (old out).is_prefix_of(out)
+  claim out.size + @bytes_left() <= old out.size + (old self).bytes_left()
+
+  // The window that rows are made to fit is the one that the client gave.
+  claim if old @window_size.state == :on and payload.size == 5 and payload[0] == 31 {
+    spec width = big_endian(payload[1..3])
+    spec height = big_endian(payload[3..5])
+    (width < 2 or @client().width == width) and (height < 1 or @client().height == height)
+  }
+
   if payload.strip_prefix([window_size_code]) is some(size) {
     if @window_size.state != :off and size.size == 4 { @window = parse_window(size) }
   } else if payload.strip_prefix([terminal_type_code, name_is]) is some(name) {

@@ -25,6 +25,20 @@ pub fn Option.new() -> Option { Option {} }
 
 pub fn Option.is_waiting(self) -> Bool { @state is :asked_on | :asked_off }
 
+// The most that `receive` can still say, apart from refusing to turn the option on.
+pub spec fn Option.replies_left(self) -> Int {
+  2 * @restarts_left + match @state {
+    :off => 0
+    :on | :asked_on => 1
+    :asked_off => if @is_wanted { 2 } else { 0 }
+  }
+}
+
+// The most times that `receive` can still turn it on.
+pub spec fn Option.starts_left(self) -> Int {
+  @restarts_left + if @is_waiting() { 1 } else { 0 }
+}
+
 // Says whether we want the option, and returns the request to send, if any. While an earlier
 // request is unanswered, the new one waits for `receive`.
 pub fn Option.want(edit self, is_wanted: Bool) -> Bool? {
@@ -55,6 +69,12 @@ pub fn Option.receive(edit self, is_on: Bool) -> Bool? {
   // We never ask again for what was just refused.
   claim if old @state == :asked_on and not is_on { result is none and @state == :off }
   claim @is_wanted == old @is_wanted
+
+  // The replies run out.
+  claim @replies_left() <= (old self).replies_left()
+  claim if result is some(reply) and (reply or old @state != :off) {
+    @replies_left() < (old self).replies_left()
+  }
 
   if @state == :off and is_on and @is_wanted {
     if @restarts_left == 0 { return false }

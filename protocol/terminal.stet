@@ -46,10 +46,18 @@ pub fn Terminal.unnamed() -> Terminal { Terminal {} }
 // Returns the terminal of a client that has just been asked for its first name.
 pub fn Terminal.asked() -> Terminal { Terminal { is_awaiting_name: true } }
 
+pub spec fn Terminal.questions_left(self) -> Int {
+  if @is_awaiting_name { max(max_names - 1 - @names.size, 0) } else { 0 }
+}
+
 // Takes an answer, and returns whether to ask for another name.
 pub fn Terminal.add_name(edit self, name: Str) -> Bool {
   // The questions end, and a name that we didn't ask for never starts them again.
   claim if result { old @is_awaiting_name and old @names.size < @names.size < 3 }
+  claim @questions_left() + (if result { 1 } else { 0 }) <= (old self).questions_left()
+
+  // A name that we asked for is used.
+  claim if old @is_awaiting_name and colors_of(name) is some(named) { @colors == named }
 
   if not @is_awaiting_name { return false }
   colors = colors_of(name)
