@@ -63,6 +63,7 @@ export fn Session.receive(edit self, bytes: [u8]) -> List<Input> {
 
   claim @pager.held().size <= before.size
     and @pager.held() == before[before.size - @pager.held().size..]
+  claim terminates
 
   var inputs = List<Input>()
   for at, byte in bytes {
@@ -108,6 +109,7 @@ export fn Session.write(edit self, text: [u8]) {
   }
 
   claim @has_input_of(before) and @prompt == before.prompt
+  claim terminates
 
   var message = parse(text)
   last = message.last() else return
@@ -142,6 +144,7 @@ export fn Session.interrupt(edit self, text: [u8]) {
 
   claim @pager.held() == before.pager.held()
   claim @has_input_of(before) and @prompt == before.prompt
+  claim terminates
 
   message = parse(text)
   if message.is_empty() { return }
@@ -175,6 +178,7 @@ export fn Session.set_prompt(edit self, text: [u8]) {
   }
 
   claim @pager.held() == before.pager.held() and @has_input_of(before)
+  claim terminates
 
   prompt = parse(text)
   if prompt == @prompt { return }
@@ -187,6 +191,7 @@ export fn Session.set_prompt(edit self, text: [u8]) {
 // A client may refuse, and `client` says whether it has agreed.
 export fn Session.hide_input(edit self, is_hidden: Bool) {
   claim @editor.is_hiding == is_hidden and @pager == old @pager
+  claim terminates
 
   @editor.hide(is_hidden)
   @negotiation.hide_input(is_hidden, edit @outbox)
@@ -212,6 +217,7 @@ export fn Session.show_prompt(edit self) {
 
   claim @pager == before.pager
   claim @has_input_of(before) and @prompt == before.prompt
+  claim terminates
 
   if @drawn_prompt_rows is not none { return }
   rows = @prompt_rows(@current_prompt())

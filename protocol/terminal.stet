@@ -37,6 +37,8 @@ pub type Terminal {
   pub readonly is_awaiting_name: Bool = false,
   names: List<Text> = [],
 }
+  // However many names a client sends, these are all that we keep.
+  claim @names.size + (if @is_awaiting_name { 1 } else { 0 }) <= max_names
 
 const max_names = 3
 

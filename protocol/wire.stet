@@ -33,6 +33,8 @@ pub type Decoder {
   // The subnegotiation so far. It's none if that's too long or damaged, and is being skipped.
   payload: List<u8>? = none,
 }
+  // However long a subnegotiation is, this is all that we keep.
+  claim if @payload is some(kept) { kept.size <= max_subnegotiation_size }
 
 pub fn Decoder.new() -> Decoder { Decoder {} }
 
