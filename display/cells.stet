@@ -16,9 +16,23 @@ const tab_width = 8
 pub fn parse(bytes: [u8]) -> List<Cell> {
   claim every cell in result { cell.char == '\n' or not cell.char.is_unsafe_to_print() }
 
+  // Plain text is kept as it is.
+  spec is_plain = every byte in bytes { byte is ' '..='~' | '\n' }
+  claim if is_plain {
+    result.size == bytes.size
+      and every i, cell in result { Int(cell.char) == bytes[i] and cell.style == Style {} }
+  }
+
   text = bytes.utf8_lossy()
   var rest: Str = text, cells = List<Cell>(), style = Style {}, past_tab_stop = 0
   while rest.next_char() is some(char) {
+    invariant if is_plain {
+      cells.size <= bytes.size
+        and rest == bytes[cells.size..]
+        and style == Style {}
+        and every i, cell in cells { Int(cell.char) == bytes[i] and cell.style == Style {} }
+    }
+
     if char == escape {
       if take_code(edit rest) is some(parameters) { style.apply(parameters) }
     } else if char == '\n' {
