@@ -44,6 +44,11 @@ test "erasing the line forgets half of a key's code" {
   expect session.receive(concat(["\u{1b}[", [255, 244], "look\n"])) == [:command("look")]
 }
 
+test "a command may be just as long as the limit" {
+  var session = Session.new(5)
+  expect session.receive("north\nnorths\n") == [:command("north"), :too_long]
+}
+
 test "output waits until the socket has taken it" {
   var session = Session.new(100)
   session.mark_sent(4)

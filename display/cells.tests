@@ -15,6 +15,11 @@ test "codes that aren't styles are left out" {
   expect redrawn("a{code}b", :true_color) == "ab"
 }
 
+test "a string that's meant for the terminal is left out, whichever kind it is" {
+  expect redrawn("a^{each("]", "P", "X", "_")}text^\\b", :plain) == "ab"
+  expect draw(parse("a\u{1b}^text\u{1b}\\b"), :plain) == "ab"
+}
+
 test "an unfinished code stops at the end of its line" {
   code = each("^", "^[", "^[31", "^]0;title")
   expect redrawn("a{code}\nb{code}", :ansi16) == "a\nb"
@@ -26,6 +31,8 @@ test "control characters are left out, so that CR LF and LF CR are both one line
 
 test "a tab goes to the next multiple of 8 columns" {
   expect redrawn("^[1m龍\tb\n\tc", :plain) == "龍      b\n        c"
+  expect redrawn("ab\tc\td", :plain) == "ab      c       d"
+  expect redrawn("^[44mabcdef\t", :ansi16) == "^[0;44mabcdef  ^[0m"
 }
 
 test "a byte that isn't UTF-8 is replaced, so that text can't negotiate" {

@@ -49,3 +49,23 @@ test "none of the 256 colors is nearer than the one that's chosen" (rgb: Rgb) {
   chosen = distance(rgb, rgb_of(nearest_of_256(rgb)))
   for index in 16..256 { expect chosen <= distance(rgb, rgb_of(u8(index))) }
 }
+
+test "the usual shades of the 16 colors are recognized" {
+  palette = [
+    "0;0;0", "205;0;0", "0;205;0", "205;205;0", "0;0;205", "205;0;205", "0;205;205", "192;192;192",
+    "127;127;127", "255;0;0", "0;255;0", "255;255;0", "92;92;255", "255;0;255", "0;255;255",
+    "255;255;255",
+  ]
+
+  index = each(0..16)
+  expect sent("38;2;{palette[index]}", :ansi16)
+    == if index < 8 { "0;3{index}" } else { "0;1;3{index - 8}" }
+}
+
+test rgb_of {
+  16  => Rgb { red: 0, green: 0, blue: 0 }
+  67  => Rgb { red: 95, green: 135, blue: 175 }
+  220 => Rgb { red: 255, green: 215, blue: 0 }
+  232 => Rgb { red: 8, green: 8, blue: 8 }
+  255 => Rgb { red: 238, green: 238, blue: 238 }
+}

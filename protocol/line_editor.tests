@@ -14,6 +14,7 @@ test "each kind of line ending ends one line" {
 
 test "backspace and delete erase a whole character" {
   expect lines("\u{8}loox\u{8}k 龍é\u{7f}\u{7f}up\n") == [:command("look up")]
+  expect lines("a🐉\u{8}\n") == [:command("a")]
   expect lines(['a', 0xb5, 8, '\n']) == [:command("a")]
 }
 

@@ -37,6 +37,19 @@ test "a client that agrees is asked for its terminal's name once" {
   expect negotiation.client() == Client { width: 80, height: 24, colors: :plain }
 }
 
+test "it waits for both answers, whichever comes first" {
+  var negotiation = started()
+  first = each(24, 31)
+  expect negotiation.reply_to(:wont, u8(first)) == [] and negotiation.is_waiting()
+  expect negotiation.reply_to(:wont, u8(24 + 31 - first)) == [] and not negotiation.is_waiting()
+}
+
+test "a window size that comes before the client's agreement is used" {
+  var negotiation = started()
+  expect negotiation.reply_to_payload([31, 0, 40, 0, 10]) == []
+  expect negotiation.client() == Client { width: 40, height: 10 }
+}
+
 test "a MUD client is asked for three names, and no more" {
   var negotiation = started()
   question: List<u8> = [255, 250, 24, 1, 255, 240]

@@ -13,6 +13,17 @@ test colors_of {
   "Mudlet"         => none
 }
 
+test "common terminals are known by their names" {
+  expect colors_of(each("linux", "PuTTY", "rxvt", "screen", "tmux", "VT220", "VT320")) == :ansi16
+  expect colors_of(each("", "UNKNOWN", "network", "VT52")) == :plain
+}
+
+test "a name that says nothing leaves the colors as they were" {
+  var terminal = Terminal.asked()
+  expect terminal.add_name("Mudlet") and terminal.add_name("xterm-256color")
+  expect not terminal.add_name("Mudlet 4") and terminal.colors == :ansi256
+}
+
 test "a real terminal is asked once" {
   var terminal = Terminal.asked()
   expect not terminal.add_name("ANSI") and not terminal.add_name("VT52")
