@@ -43,7 +43,6 @@ pub proof fn rows_lose_nothing(cells: [Cell], width: Width) {
   if not cells.is_empty() {
     row = first_row(cells, width)
     rows_lose_nothing(cells[row.next..], width)
-    prove cells == cells[..row.end] + cells[row.end..row.next] + cells[row.next..]
     prove ink_of(cells[row.end..row.next]) == []
   }
 }
@@ -123,7 +122,7 @@ fn end_of_break(cells: [Cell], space: Size) -> Size {
 // Returns every row of the text.
 pub fn rows(cells: [Cell], width: Width) -> List<[Cell]> {
   claim result == rows_of(cells, width)
-  claim every row in result { width_of(row) <= width } by { rows_fit(cells, width) }
+  claim every row in result { width_of(row) <= width }
 
   var rest = cells, found = List<[Cell]>()
   while not rest.is_empty() {

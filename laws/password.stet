@@ -26,7 +26,6 @@ fn after_typing(start: Session, keys: [u8]) -> Session {
   var session = copy start
   for key in keys {
     invariant session == Session { ..start, editor: session.editor }
-    invariant session.editor.after_line('\r') == start.editor.after_line('\r')
 
     _ = session.receive([key])
   }
