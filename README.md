@@ -55,10 +55,19 @@ int main(void) {
 The header, dist/c/telnet.h, has the details. Use a session from one thread at a time. The library never drops output by itself, so disconnect a player whose `output` and `paused_size` grow too large, as hosts/c/server.c does.
 
 ## What's proved
-- **Negotiation doesn't loop.** A request for an option's current setting gets no reply. For each option that we support, a client that answers everything with agreement gets at most one reply, and one that answers with refusals at most two. Loops with other options or clients are only tested.
-- **The decoder never takes negotiation for typing.** That covers every option request and every well-formed subnegotiation, of any length. Gathering the typing into lines is only tested.
-- **A row fits its window,** by the widths of its characters, and only spaces and line breaks are skipped between rows. Taking the color codes out first, and breaking at the best space, are only tested.
-- **Paused text resumes exactly where it stopped.** Each row that the pager gives begins where the last one ended. An interruption or a prompt leaves paused text alone, and a new message can only add to its end. Handling Enter and `q`, and sending the rows, are only tested.
-- **No input makes the library panic.** The process still ends if it runs out of memory, or if C passes an impossible size, as by marking more bytes as sent than there are.
+Each call's claims are above its code, and the rules that span several calls are in laws/ and proved.stet. `stet prove --list-claims` lists them all.
 
-The tests also cover colors, terminal names, the height of a page, redrawing the prompt, and never sending a password back. test/hosts.sh checks the library from C with 4 MB messages and random bytes, and plays the example server over sockets. No real MUD client has been tried.
+- **Negotiation doesn't loop.** A request for an option's current setting gets no reply, and a request for a change gets an answer. Whatever a client sends, it gets at most 4,000 bytes of replies between the game's calls, including the questions about its terminal's name. That leaves out our refusals, so a client that answers each no by asking again is refused each time. The opening questions and the request to hide typing are only tested.
+- **Negotiation never gets into a command.** No option request or well-formed subnegotiation, of any length, ends or changes the line that's being typed. It makes no difference where the network splits the stream. A command has no ASCII control character and no byte 255. That it has just what was typed, after erasing and arrow keys, is only tested, and so is a damaged subnegotiation.
+- **A row fits its window,** in messages, interruptions and prompts alike, by the character widths of Stet's `unicode` package. Wrapping skips only spaces and line breaks, and keeps empty lines. It only splits a word that fills a row by itself, and never breaks where a later word would have fitted. That a message begins at the left edge is only tested.
+- **Color codes take up no width.** No escape or other control character but LF is left in the text that's measured. Plain ASCII is kept as it is. Reading the codes, tabs and other characters is only tested.
+- **A client only gets styles that it can show,** in messages, interruptions and prompts alike. Working out its colors from its names, choosing the nearest color and spelling the code are only tested.
+- **Paused text resumes exactly where it stopped.** `write` sends as many rows as the page has room for, and pauses the rest. During a pause it only adds to the end. A line of `q` drops what's paused, and any other line sends the next page, of at least one row. No other byte and no other call touches it. If the window and colors stay the same, the pages add up to the very bytes that the text would have been without a pause.
+- **An interruption is sent whole, and counts toward the screenful.** The next `show_prompt` then draws the prompt, or during a pause the pager's. A page leaves room for either, unless the window is too small. How many rows an old prompt still takes up is only tested.
+- **A password is never sent back.** Whichever line is entered after `hide_input`, the session and its output are the same afterward. While it's half typed, no call's output depends on it. There are two exceptions. During a pause, a blank line or `q` is still for the pager. And if hiding stops before anything has been typed, the line isn't secret. The proof doesn't cover timing, or what the game does with the line.
+- **No input makes the library panic or run forever.** What it keeps of a line, a subnegotiation and a terminal's names is limited, but its output and paused text aren't. The process still ends if it runs out of memory. Sizes from C are checked on every call, and an impossible one ends it too, as when more bytes are marked as sent than there are.
+
+## What's tested
+tests/screen.tests plays the calls in any order against a screen of its own, and checks the width, colors, page height, order of the text, prompt and password as a player would see them. Other tests negotiate with a client that acknowledges everything.
+
+test/hosts.sh makes a release, and fails if the header calls any claim unproved or weak. It checks the library from C with 4 MB messages and random bytes, and plays the example server over sockets. Nothing is proved about the C code. No real MUD client has been tried.

@@ -1,5 +1,5 @@
 // Rules that span several calls. Each function makes the real calls, and returns whether its rule
-// held.
+// held. Those about a whole session are in laws/, where they can read its fields.
 
 import ./protocol/option { Option }
 import ./protocol/wire { Decoder, Verb }

@@ -7,7 +7,7 @@ must not panic
 part laws/commands, laws/negotiation, laws/password
 
 import ./display/cells { Cell, draw, drawing_of, parse }
-import ./display/page { page_of, rest_of, row_count_of, lines_of, whole_of }
+import ./display/page { lines_of, page_of, rest_of, row_count_of, whole_of }
 import ./display/pager { Pager }
 import ./display/wrap
 import ./protocol/line_editor { Input, LineEditor }
@@ -273,8 +273,7 @@ fn Session.receive_byte(edit self, byte: u8) -> Input? {
     result is none and @outbox == echoed and @pager.held().is_empty() and @pager.rows_used == 0
   }
 
-  // Any other line turns the page, if there is one, and reaches the game unless that's all it's
-  // for.
+  // Any other line turns the page. It reaches the game, unless it's a blank line during a pause.
   claim if is_enter and not (before.is_paused() and is_quit(entered)) {
     @outbox == echoed + page_of(text, @client(), @page_rows())
       and @pager.held() == rest_of(text, @client().width, @page_rows())

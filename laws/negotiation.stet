@@ -35,8 +35,7 @@ pub fn a_request_for_a_change_is_answered(
 
 // Whatever a client sends, and for however long, we run out of things to say. That covers every
 // option and the questions about the terminal's name. All that's left out is what follows Enter,
-// and saying no to a request. So only a client that answers a no with a request can keep us
-// talking.
+// and saying no to a request. So we only keep talking to a client that keeps being refused.
 pub fn replies_run_out(take session: Session, bytes: [u8]) -> Bool {
   claim result
 
