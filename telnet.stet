@@ -288,7 +288,7 @@ fn Session.receive_byte(edit self, byte: u8) -> Input? {
       and @drawn_prompt_rows is none
   }
 
-  claim @prompt == before.prompt
+  claim @prompt == before.prompt and @editor.is_hiding == before.editor.is_hiding
 
   // Nothing else is sent but replies to negotiation. They run out, unless they're refusals.
   claim if not is_enter and before.decoder.state is not :after_verb(_) | :after_inner_iac {

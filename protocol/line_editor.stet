@@ -92,7 +92,13 @@ pub spec fn LineEditor.differs_only_in_secret(self, other: LineEditor) -> Bool {
 
 // Returns what Enter would give now.
 pub fn LineEditor.line(self) -> Input {
+  claim if result is :command(text) { not @is_too_long and is_clean(text) } else { @is_too_long }
+
   if @is_too_long { :too_long } else { :command(@text()) }
+}
+
+spec fn is_clean(text: [u8]) -> Bool {
+  every byte in text { byte >= ' ' and byte != delete and byte != 255 }
 }
 
 pub fn LineEditor.hide(edit self, is_hiding: Bool) {
@@ -111,7 +117,7 @@ pub fn LineEditor.visible_text(self) -> Text {
 
 // A byte that isn't UTF-8 becomes U+FFFD.
 fn LineEditor.text(self) -> Text {
-  claim every byte in result.bytes { byte >= ' ' and byte != delete and byte != 255 }
+  claim is_clean(result)
 
   var text = ""
   for char in @typed.utf8_lossy().chars {
