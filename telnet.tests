@@ -49,6 +49,12 @@ test "a command may be just as long as the limit" {
   expect session.receive("north\nnorths\n") == [:command("north"), :too_long]
 }
 
+test "bytes that aren't UTF-8 can't make a command longer than the limit" {
+  var session = Session.new(6)
+  expect session.receive([0xe9, 0xe9, '\n', 0xe9, 0xe9, 'x', '\n'])
+    == [:command("\u{fffd}\u{fffd}"), :too_long]
+}
+
 test "output waits until the socket has taken it" {
   var session = Session.new(100)
   session.mark_sent(4)
