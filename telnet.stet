@@ -40,6 +40,8 @@ const more_prompt: List<Cell> = parse("\u{1b}[7m[Enter: more, q: stop]\u{1b}[0m 
 // Begins a session, whose first output asks for the client's window size and terminal type. A line
 // of more than `max_command_size` bytes will be reported as `too_long`.
 export fn Session.new(max_command_size: Size) -> Session {
+  claim result.editor.max_size == max_command_size
+
   var outbox = List<u8>()
   negotiation = Negotiation.start(edit outbox)
   editor = LineEditor.new(max_command_size)
@@ -63,6 +65,10 @@ export fn Session.receive(edit self, bytes: [u8]) -> List<Input> {
 
   claim @pager.held().size <= before.size
     and @pager.held() == before[before.size - @pager.held().size..]
+
+  // No command is longer than the limit, so a buffer of that size holds any of them.
+  claim @editor.max_size == old @editor.max_size
+  claim every input in result { fits(input, @editor.max_size) }
   claim terminates
 
   var inputs = List<Input>()
@@ -76,6 +82,9 @@ export fn Session.receive(edit self, bytes: [u8]) -> List<Input> {
 
     invariant @pager.held().size <= before.size
       and @pager.held() == before[before.size - @pager.held().size..]
+
+    invariant @editor.max_size == old @editor.max_size
+    invariant every input in inputs { fits(input, @editor.max_size) }
 
     if @receive_byte(byte) is some(input) { inputs.push(input) }
   }
@@ -191,6 +200,7 @@ export fn Session.set_prompt(edit self, text: [u8]) {
 // A client may refuse, and `client` says whether it has agreed.
 export fn Session.hide_input(edit self, is_hidden: Bool) {
   claim @editor.is_hiding == is_hidden and @pager == old @pager
+  claim @editor.max_size == old @editor.max_size
   claim terminates
 
   @editor.hide(is_hidden)
@@ -289,6 +299,8 @@ fn Session.receive_byte(edit self, byte: u8) -> Input? {
   }
 
   claim @prompt == before.prompt and @editor.is_hiding == before.editor.is_hiding
+  claim @editor.max_size == before.editor.max_size
+  claim if result is some(input) { fits(input, @editor.max_size) }
 
   // Nothing else is sent but replies to negotiation. They run out, unless they're refusals.
   claim if not is_enter and before.decoder.state is not :after_verb(_) | :after_inner_iac {
@@ -430,6 +442,10 @@ spec fn new_row(prompt_rows: Int) -> [u8] {
 spec fn with_line_end(text: [Cell]) -> [Cell] {
   last = text.last() else return []
   if last.char == '\n' { text } else { text + [Cell { char: '\n', style: last.style }] }
+}
+
+spec fn fits(input: Input, max_size: Int) -> Bool {
+  if input is :command(line) { line.size <= max_size } else { true }
 }
 
 // The two lines that are for the pager.

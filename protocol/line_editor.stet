@@ -11,7 +11,7 @@ pub type Input =
 type KeyCode = outside | after_escape | inside
 
 pub type LineEditor {
-  max_size: Size,
+  pub readonly max_size: Size,
   typed: List<u8> = [],
   is_too_long: Bool = false,
   is_after_return: Bool = false,
@@ -27,6 +27,7 @@ pub type LineEditor {
   }
   // However much a player sends, this is all that we keep.
   claim @typed.size <= @max_size
+  claim every method { @max_size == old @max_size }
 
 const escape: u8 = 0x1b
 const backspace: u8 = 0x08
