@@ -26,7 +26,7 @@
 - A line ends at CR LF, CR NUL, CR or LF. Its spaces are kept, and a tab becomes a space.
 - Backspace, Delete, Ctrl-U and Telnet's erase and interrupt commands edit the line. Other control characters and arrow keys are left out.
 - During a pause, a blank line or `q` is for the pager even while typing is hidden.
-- A line that's too long is refused whole, and never cut short.
+- A line that's too long is refused whole, and never cut short. A byte that isn't UTF-8 counts as three.
 - A subnegotiation lasts until IAC SE. It's ignored if it's damaged, or longer than 64 bytes.
 - In outgoing text, tabs stop at every 8th column, and other control characters and escape codes are left out. So are colors in the form with colons, such as `38:5:208`.
 - Rows break at spaces, and a word is only split if it's wider than the window. Widths are counted a character at a time, so a joined emoji may be miscounted.

@@ -58,7 +58,7 @@ The header, dist/c/telnet.h, has the details. Use a session from one thread at a
 Each call's claims are above its code, and the rules that span several calls are in laws/ and proved.stet. `stet prove --list-claims` lists them all.
 
 - **Negotiation doesn't loop.** A request for an option's current setting gets no reply, and a request for a change gets an answer. Whatever a client sends, it gets at most 4,000 bytes of replies between the game's calls, including the questions about its terminal's name. That leaves out our refusals, so a client that answers each no by asking again is refused each time. The opening questions and the request to hide typing are only tested.
-- **Negotiation never gets into a command.** No option request or well-formed subnegotiation, of any length, ends or changes the line that's being typed. It makes no difference where the network splits the stream. A command has no ASCII control character and no byte 255. That it has just what was typed, after erasing and arrow keys, is only tested, and so is a damaged subnegotiation.
+- **Negotiation never gets into a command.** No option request or well-formed subnegotiation, of any length, ends or changes the line that's being typed. It makes no difference where the network splits the stream. A command has no ASCII control character and no byte 255, and is never longer than the limit that you set. That it has just what was typed, after erasing and arrow keys, is only tested, and so is a damaged subnegotiation.
 - **A row fits its window,** in messages, interruptions and prompts alike, by the character widths of Stet's `unicode` package. Wrapping skips only spaces and line breaks, and keeps empty lines. It only splits a word that fills a row by itself, and never breaks where a later word would have fitted. That a message begins at the left edge is only tested.
 - **Color codes take up no width.** No escape or other control character but LF is left in the text that's measured. Plain ASCII is kept as it is. Reading the codes, tabs and other characters is only tested.
 - **A client only gets styles that it can show,** in messages, interruptions and prompts alike. Working out its colors from its names, choosing the nearest color and spelling the code are only tested.

@@ -38,7 +38,8 @@ claim never uses Pager.discard except [Session.write, Session.receive]
 const more_prompt: List<Cell> = parse("\u{1b}[7m[Enter: more, q: stop]\u{1b}[0m ")
 
 // Begins a session, whose first output asks for the client's window size and terminal type. A line
-// of more than `max_command_size` bytes will be reported as `too_long`.
+// of more than `max_command_size` bytes will be reported as `too_long`. A byte that isn't UTF-8
+// counts as the three of the U+FFFD that replaces it, so no command is ever longer than that.
 export fn Session.new(max_command_size: Size) -> Session {
   claim result.editor.max_size == max_command_size
 

@@ -93,9 +93,12 @@ pub spec fn LineEditor.differs_only_in_secret(self, other: LineEditor) -> Bool {
 
 // Returns what Enter would give now.
 pub fn LineEditor.line(self) -> Input {
-  claim if result is :command(text) { not @is_too_long and is_clean(text) } else { @is_too_long }
+  claim if result is :command(text) { not @is_too_long and is_clean(text) }
+  claim if result == :too_long { @is_too_long or @typed.utf8() is none }
 
-  if @is_too_long { :too_long } else { :command(@text()) }
+  // The text can be longer than what was typed, since U+FFFD takes three bytes.
+  text = @text()
+  if @is_too_long or text.size > @max_size { :too_long } else { :command(text) }
 }
 
 spec fn is_clean(text: [u8]) -> Bool {
@@ -118,7 +121,7 @@ pub fn LineEditor.visible_text(self) -> Text {
 
 // A byte that isn't UTF-8 becomes U+FFFD.
 fn LineEditor.text(self) -> Text {
-  claim is_clean(result)
+  claim is_clean(result) and result.size <= @typed.utf8_lossy().size
 
   var text = ""
   for char in @typed.utf8_lossy().chars {

@@ -20,7 +20,7 @@
 enum {
   MAX_PLAYERS = 64,
   MAX_COMMAND = 512,
-  MAX_LINE = 3 * MAX_COMMAND + 1,  // Each byte that isn't UTF-8 becomes three.
+  MAX_LINE = MAX_COMMAND + 1,
   MAX_BEHIND = 1 << 20,  // A player with more than this unread is dropped.
   NEGOTIATION_MS = 500,
   TICK_MS = 50,
