@@ -18,6 +18,16 @@ test sent {
   "91;104", :ansi16             => "0;1;31;44"
 }
 
+test "with 16 colors, dark text on a light background of its own hue can still be read" {
+  expect sent("30;100", :ansi16) == "0;1;30;40"
+  expect sent("34;104", :ansi16) == "0;1;34;44"
+  expect sent("38;5;22;48;5;120", :ansi16) == "0;1;32;42"
+  expect sent("38;2;128;0;0;48;2;255;160;160", :ansi16) == "0;1;31;41"
+
+  // A game may hide text on purpose.
+  expect sent("34;44", :ansi16) == "0;34;44"
+}
+
 test "a style is ended whole, or a part at a time" {
   expect sent(each("", "1;31;0", "1;31;", "1;2;3;4;5;6;7;8;9;22;23;24;25;27;28;29"), :ansi16) == "0"
   expect sent("1;4;31;42;24;39", :ansi16) == "0;1;42"
