@@ -77,6 +77,11 @@ pub fn Style.adapted_to(self, colors: Colors) -> Style {
     result == self
   }
 
+  // With 16 colors, text never takes its background's color, unless it's bold and so brighter.
+  claim if colors == :ansi16 and @foreground != @background {
+    result.foreground != result.background or (result.attributes & bold) != 0
+  }
+
   match colors {
     :plain => Style {}
     :ansi16 => @in_16_colors()
