@@ -19,7 +19,7 @@
 ## Other rules
 - A client that gives no window size, or a size of 0, gets 80 columns and 24 rows. A width of 1 counts as 2.
 - A terminal gets no codes, 16 colors, 256 or 24-bit color, by its name or its MTTS flags. A name that we don't know gets 16.
-- With 16 colors, bright text is sent as bold, and a bright background as its dark form.
+- With 16 colors, bright text is sent as bold, and a bright background as its dark form. Text that would then match its background is bold too, unless the game gave both the very same color.
 - Only a client that begins with a name of its own, as MUD clients do, is asked for more names, up to three in all.
 - A client that withdraws an option goes back to 80 by 24, or to plain text. Options other than our three are refused.
 - All text is UTF-8 in both directions, whatever the client. A byte that isn't becomes U+FFFD.

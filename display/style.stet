@@ -97,7 +97,10 @@ fn Style.in_16_colors(self) -> Style {
   if @background.index_in_16() is some(index) { style.background = :indexed(index % 8) }
   if @foreground.index_in_16() is some(index) {
     style.foreground = :indexed(index % 8)
-    if index >= 8 { style.attributes |= bold }
+
+    // Two shades of one hue become the same color, and the text would vanish.
+    would_vanish = style.foreground == style.background and @foreground != @background
+    if index >= 8 or would_vanish { style.attributes |= bold }
   }
 
   style
