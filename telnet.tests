@@ -162,6 +162,33 @@ test "a message leaves the row of a redrawn command that has since been hidden o
   expect session.shown() == "|It rains.|"
 }
 
+test "a message or a prompt leaves the row of a command that was typed ahead" {
+  var session = connected(40, 24)
+  session.set_prompt("> ")
+  _ = session.flush()
+  expect session.receive("look\r\nsay hel") == [:command("look")]
+  session.write("A cave.")
+  session.interrupt("It rains.")
+  expect session.shown() == "|A cave.|It rains.|> say hel$"
+  expect session.receive("lo\r\nloo") == [:command("say hello")]
+  expect session.shown() == "|> loo$"
+}
+
+test "a message leaves the row of a command that was typed at an empty prompt, and then hidden" {
+  var session = connected(40, 24)
+  _ = session.receive("loo")
+  session.hide_input(true)
+  _ = session.flush()
+  session.interrupt("It rains.")
+  expect session.shown() == "|It rains.|"
+}
+
+test "typing that arrives before a page has been sent doesn't make the page taller" {
+  var session = paused()
+  expect session.receive("\r\nloo") == []
+  expect session.shown() == "4|5|6|[Enter: more, q: stop] loo$"
+}
+
 test "the prompt is redrawn if it changes, and not for an empty message" {
   var session = connected(40, 24)
   session.set_prompt("9 hp> ")
