@@ -42,13 +42,14 @@ type Step =
 
 const max_command_size = 15
 
-// A player whose client shows only what the server sends, and the new row that Enter begins.
+// A player whose client shows what the server sends, and any typing that isn't secret.
 type Player {
   session: Session = Session.new(max_command_size),
   terminal: Terminal,
   width: Int = 0,
   height: Int = 0,
   column: Int = 0,
+  is_row_typed_on: Bool = false,
   style: Text = "0",
   rows_since_enter: Int = 0,
   // What has been drawn since the last interruption, apart from spaces.
@@ -59,6 +60,7 @@ type Player {
   prompt: Prompt = :empty,
   is_hiding: Bool = false,
   typed: Int = 0,
+  is_line_secret: Bool = false,
 }
 
 fn Player.new(terminal: Terminal, width: Columns, height: Rows) -> Player {
@@ -88,15 +90,17 @@ fn Player.take_step(edit self, step: Step) {
     }
     :hide(is_hiding) => {
       @is_hiding = is_hiding
+      @is_line_secret = is_hiding or (@is_line_secret and @typed > 0)
       @session.hide_input(is_hiding)
     }
     :show_prompt => @session.show_prompt()
     :letters(count) => {
       @typed += count
+      if not @is_line_secret { @is_row_typed_on = true }
       @send((if @is_hiding { "z" } else { "x" }).repeat(count))
     }
     :erase_line => {
-      @typed = 0
+      (@typed, @is_line_secret) = (0, @is_hiding)
       @send([255, 248])
     }
     :enter => @enter("")
@@ -132,10 +136,10 @@ fn Player.enter(edit self, line: Str) {
   if @session.client().is_input_hidden {
     @rows_since_enter = -1
   } else {
-    (@column, @rows_since_enter) = (0, 0)
+    (@column, @rows_since_enter, @is_row_typed_on) = (0, 0, false)
   }
 
-  @typed = 0
+  (@typed, @is_line_secret) = (0, @is_hiding)
   unread_before = @unread.size
   @send("{line}\r\n")
   expect unread_before == 0 or @unread.size < unread_before
@@ -154,7 +158,7 @@ fn Player.watch(edit self) {
       expect @terminal != :plain
     } else if char == '\r' {
       expect rest.next_char() == '\n' and @style == "0"
-      @column = 0
+      (@column, @is_row_typed_on) = (0, false)
       @rows_since_enter += 1
     } else {
       @see(char)
@@ -166,7 +170,8 @@ fn Player.see(edit self, char: Char) {
   expect char != 'z' and not char.is_unsafe_to_print()
   if char is '0'..='9' | '>' or char == bell { expect @style == @terminal.orange }
 
-  // An interruption begins on a new row.
+  // Nothing is joined to the player's own typing, and an interruption begins on a new row.
+  expect not @is_row_typed_on
   if @ink.is_empty() and char == bell { expect @column == 0 }
 
   if char is '0'..='9' {
