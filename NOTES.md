@@ -31,5 +31,5 @@
 - In outgoing text, tabs stop at every 8th column, and other control characters and escape codes are left out. So are colors in the form with colons, such as `38:5:208`.
 - Rows break at spaces, and a word is only split if it's wider than the window. Widths are counted a character at a time, so a joined emoji may be miscounted.
 - A screenful is counted from the player's last Enter. It includes interruptions and old prompts, and leaves room for the prompt that's set when the text is written. It has at least one row.
-- An interruption begins on a new row, and leaves the old prompt on the screen. The new prompt is followed by any half-typed command that the client has sent, unless part of it was hidden.
+- A message, an interruption or a prompt begins on a new row, and leaves the old prompt and any typing on the screen. The new prompt is followed by any half-typed command that the client has sent, unless part of it was hidden.
 - A prompt is followed by Telnet's "go ahead", once the client has sent any negotiation.

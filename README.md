@@ -63,7 +63,7 @@ Each call's claims are above its code, and the rules that span several calls are
 - **Color codes take up no width.** No escape or other control character but LF is left in the text that's measured. Plain ASCII is kept as it is. Reading the codes, tabs and other characters is only tested.
 - **A client only gets styles that it can show,** in messages, interruptions and prompts alike. With 16 colors, text that would take its background's color is made bold, which such clients show as brighter. Working out its colors from its names, choosing the nearest color and spelling the code are only tested.
 - **Paused text resumes exactly where it stopped.** `write` sends as many rows as the page has room for, and pauses the rest. During a pause it only adds to the end. A line of `q` drops what's paused, and any other line sends the next page, of at least one row. No other byte and no other call touches it. If the window and colors stay the same, the pages add up to the very bytes that the text would have been without a pause.
-- **An interruption is sent whole, and counts toward the screenful.** The next `show_prompt` then draws the prompt, or during a pause the pager's. A page leaves room for either, unless the window is too small. How many rows an old prompt still takes up is only tested.
+- **An interruption is sent whole, and counts toward the screenful.** The next `show_prompt` then draws the prompt, or during a pause the pager's. A page leaves room for either, unless the window is too small. How many rows an old prompt and the player's typing still take up is only tested.
 - **A password is never sent back.** Whichever line is entered after `hide_input`, the session and its output are the same afterward. While it's half typed, no call's output depends on it. There are two exceptions. During a pause, a blank line or `q` is still for the pager. And if hiding stops before anything has been typed, the line isn't secret. The proof doesn't cover timing, or what the game does with the line.
 - **No input makes the library panic or run forever.** What it keeps of a line, a subnegotiation and a terminal's names is limited, but its output and paused text aren't. The process still ends if it runs out of memory. Sizes from C are checked on every call, and an impossible one ends it too, as when more bytes are marked as sent than there are.
 

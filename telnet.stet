@@ -22,10 +22,16 @@ pub type Session {
   outbox: List<u8>,
   pager: Pager,
   prompt: List<Cell> = [],
-  // How many rows the prompt took when it was drawn. If it isn't showing, this is none, and the
-  // cursor is at the start of an empty row.
-  drawn_prompt_rows: Size? = none,
+  cursor: Cursor = :on_empty_row,
 }
+
+// Where the cursor is on the player's screen.
+type Cursor =
+  | on_empty_row
+  // The player has begun a command, and no prompt is showing.
+  | after_typing
+  // The prompt and the command after it have taken at least this many rows.
+  | after_prompt(Size)
 
 // A call that's added later can't use the pager to change paused text. Each of today's calls also
 // claims what it does to it. A `claim every method` on Session would say both, but the C header
@@ -109,13 +115,12 @@ export fn Session.write(edit self, text: [u8]) {
 
   // Otherwise as many of its rows are sent as the page has room for, and the rest is paused.
   claim if not before.is_paused() and not added.is_empty() {
-    spec used = before.rows_used_after(before.showing_prompt_rows())
+    spec used = before.rows_used_after(before.input_rows())
     spec room = before.page_rows() - used
-    @outbox
-        == before.outbox + new_row(before.showing_prompt_rows()) + page_of(added, @client(), room)
+    @outbox == before.outbox + new_row(before.input_rows()) + page_of(added, @client(), room)
       and @pager.held() == rest_of(added, @client().width, room)
       and @pager.rows_used == used + row_count_of(added, @client().width, room)
-      and @drawn_prompt_rows is none
+      and @cursor == :on_empty_row
   }
 
   claim @has_input_of(before) and @prompt == before.prompt
@@ -145,11 +150,11 @@ export fn Session.interrupt(edit self, text: [u8]) {
   claim if added.is_empty() {
     self == before
   } else {
-    spec left = before.showing_prompt_rows()
+    spec left = before.input_rows()
     @outbox == before.outbox + new_row(left) + whole_of(added, @client())
       and @pager.rows_used
         == before.rows_used_after(left + wrap.rows_of(added, @client().width).size)
-      and @drawn_prompt_rows is none
+      and @cursor == :on_empty_row
   }
 
   claim @pager.held() == before.pager.held()
@@ -181,10 +186,10 @@ export fn Session.set_prompt(edit self, text: [u8]) {
   claim if @prompt == before.prompt or before.is_paused() {
     self == Session { ..before, prompt: @prompt }
   } else {
-    spec left = before.showing_prompt_rows()
+    spec left = before.input_rows()
     @outbox == before.outbox + new_row(left)
       and @pager.rows_used == before.rows_used_after(left)
-      and @drawn_prompt_rows is none
+      and @cursor == :on_empty_row
   }
 
   claim @pager.held() == before.pager.held() and @has_input_of(before)
@@ -213,9 +218,10 @@ export fn Session.hide_input(edit self, is_hidden: Bool) {
 export fn Session.show_prompt(edit self) {
   spec before = old self
 
-  claim if before.drawn_prompt_rows is not none {
+  claim if before.cursor is :after_prompt(_) {
     self == before
   } else {
+    spec left = before.input_rows()
     spec due = before.prompt_rows(if before.is_paused() { more_prompt } else { before.prompt })
     spec ending: [u8] = if @negotiation.speaks_telnet and not due.is_empty() {
       [255, 249]
@@ -223,16 +229,19 @@ export fn Session.show_prompt(edit self) {
       []
     }
 
-    @outbox == before.outbox + due.join("\r\n") + ending and @drawn_prompt_rows == due.size
+    @outbox == before.outbox + new_row(left) + due.join("\r\n") + ending
+      and @pager.rows_used == before.rows_used_after(left)
+      and @cursor == :after_prompt(due.size)
   }
 
-  claim @pager == before.pager
+  claim @pager.held() == before.pager.held()
   claim @has_input_of(before) and @prompt == before.prompt
   claim terminates
 
-  if @drawn_prompt_rows is not none { return }
+  if @cursor is :after_prompt(_) { return }
+  @leave_prompt()
   rows = @prompt_rows(@current_prompt())
-  @drawn_prompt_rows = rows.size
+  @cursor = :after_prompt(rows.size)
   if rows.is_empty() { return }
 
   @outbox.extend(rows.join("\r\n"))
@@ -275,9 +284,13 @@ fn Session.receive_byte(edit self, byte: u8) -> Input? {
   spec text = before.pager.held()
   spec echoed = before.outbox + if before.client().is_input_hidden { "\r\n" } else { "" }
 
-  // Nothing but Enter touches the screenful or the paused text.
+  // Nothing but Enter touches the screenful or the paused text, or makes a prompt due.
   claim if not is_enter {
-    result is none and @pager == before.pager and @drawn_prompt_rows == before.drawn_prompt_rows
+    result is none
+      and @pager == before.pager
+      and (@cursor == before.cursor
+        or (@editor.has_visible_text() and @cursor == before.cursor_after_typing()))
+      and (@cursor is :after_prompt(_)) == (before.cursor is :after_prompt(_))
   }
 
   claim if is_enter and before.is_paused() and is_quit(entered) {
@@ -296,7 +309,7 @@ fn Session.receive_byte(edit self, byte: u8) -> Input? {
     @editor == before.editor.after_line(byte)
       and @decoder == before.decoder
       and @negotiation == before.negotiation
-      and @drawn_prompt_rows is none
+      and @cursor == :on_empty_row
   }
 
   claim @prompt == before.prompt and @editor.is_hiding == before.editor.is_hiding
@@ -329,11 +342,14 @@ fn Session.receive_byte(edit self, byte: u8) -> Input? {
 }
 
 fn Session.type_key(edit self, key: u8) -> Input? {
-  input = try @editor.push(key)
+  input = @editor.push(key) else {
+    if @editor.has_visible_text() { @cursor = @cursor_after_typing() }
+    return none
+  }
 
   // A client that hides typing hides Enter too.
   if @client().is_input_hidden { @outbox.extend("\r\n") }
-  @drawn_prompt_rows = none
+  @cursor = :on_empty_row
   @pager.begin_page()
   if not @is_paused() { return input }
 
@@ -344,6 +360,15 @@ fn Session.type_key(edit self, key: u8) -> Input? {
 
   @fill_page()
   if input is :command(line) and line.is_blank() { none } else { input }
+}
+
+// The client shows typing by itself, which moves the cursor.
+fn Session.cursor_after_typing(self) -> Cursor {
+  if @cursor is :after_prompt(rows) { return :after_prompt(max(rows, 1)) }
+
+  // Rows that the socket hasn't taken yet will be shown after the typing, and end on an empty row.
+  are_rows_unsent = @pager.rows_used > 0 and not @outbox.is_empty()
+  if are_rows_unsent { @cursor } else { :after_typing }
 }
 
 // Draws held text until the page is full.
@@ -391,20 +416,26 @@ fn Session.draw_row(edit self, row: [Cell]) {
 // Moves to a fresh row. The old prompt isn't erased, since most clients keep an unfinished command
 // to themselves, and we couldn't put that back.
 fn Session.leave_prompt(edit self) {
-  row_count = @showing_prompt_rows()
-  @drawn_prompt_rows = none
+  row_count = @input_rows()
+  @cursor = :on_empty_row
   if row_count > 0 { @outbox.extend("\r\n") }
   @pager.count_rows(row_count)
 }
 
-// Returns how many rows of the screen the prompt is taking up.
-fn Session.showing_prompt_rows(self) -> Size {
-  claim if @drawn_prompt_rows is some(drawn) { result >= drawn } else { result == 0 }
+// Returns how many rows of the screen the prompt and the player's typing are taking up.
+fn Session.input_rows(self) -> Size {
+  claim match @cursor {
+    :on_empty_row => result == 0
+    :after_typing => result >= 1
+    :after_prompt(rows) => result >= rows
+  }
 
-  drawn_rows = @drawn_prompt_rows else return 0
-
-  // The command may have grown since, but what was drawn is still there if it was erased or hidden.
-  max(drawn_rows, @prompt_rows(@current_prompt()).size)
+  // The command may have grown since, but what was shown is still there if it was erased or hidden.
+  match @cursor {
+    :on_empty_row => 0
+    :after_typing => max(1, @prompt_rows([]).size)
+    :after_prompt(rows) => max(rows, @prompt_rows(@current_prompt()).size)
+  }
 }
 
 fn Session.current_prompt(self) -> [Cell] {

@@ -170,5 +170,5 @@ fn Session.has_line_for_pager(self) -> Bool {
 
 // The laws compare these by real calls, since a proof can't suppose that its own calls return.
 fn Session.has_room_of(self, other: Session) -> Bool {
-  @page_rows() == other.page_rows() and @showing_prompt_rows() == other.showing_prompt_rows()
+  @page_rows() == other.page_rows() and @input_rows() == other.input_rows()
 }

@@ -112,6 +112,8 @@ pub fn LineEditor.hide(edit self, is_hiding: Bool) {
   (@is_hiding, @is_secret) = (is_hiding, is_secret)
 }
 
+pub fn LineEditor.has_visible_text(self) -> Bool { not @is_secret and not @typed.is_empty() }
+
 // Returns the unfinished line, if it may be shown.
 pub fn LineEditor.visible_text(self) -> Text {
   claim if @is_secret { result == "" } else { result == @text() }
