@@ -44,6 +44,11 @@ test "erasing the line forgets half of a key's code" {
   expect session.receive(concat(["\u{1b}[", [255, 244], "look\n"])) == [:command("look")]
 }
 
+test "erasing a character forgets half of a key's code" {
+  var session = Session.new(100)
+  expect session.receive(concat(["x\u{1b}", [255, 247], "Open\n"])) == [:command("Open")]
+}
+
 test "a command may be just as long as the limit" {
   var session = Session.new(5)
   expect session.receive("north\nnorths\n") == [:command("north"), :too_long]
