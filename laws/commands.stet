@@ -1,5 +1,5 @@
-// Negotiation never gets into a command. Each function makes the real calls, and returns whether
-// its rule held.
+// Negotiation never gets into a command, or takes anything out of one. Each function makes the real
+// calls, and returns whether its rule held.
 
 part of telnet
 
@@ -60,4 +60,21 @@ pub fn a_subnegotiation_leaves_the_line_alone(take session: Session, payload: [u
     and session.receive([240]).is_empty()
     and session.editor == editor
     and session.decoder.state == :typing
+}
+
+// Whatever came before, the first character after any way of erasing is kept.
+pub fn erasing_never_eats_a_character(
+  take session: Session,
+  erase: [u8],
+  key: u8,
+) -> ProofOnly<Bool> {
+  require session.decoder.state == :typing, key is ' '..='~'
+  require erase is [0x08] | [0x15] | [0x7f] | [255, 244] | [255, 247] | [255, 248]
+  claim result
+
+  _ = session.receive([erase[0]])
+  if erase.size == 2 { _ = session.receive([erase[1]]) }
+  spec erased = session.editor
+  _ = session.receive([key])
+  proof_only(session.editor.has_added(key, erased))
 }

@@ -43,9 +43,9 @@ pub fn LineEditor.push(edit self, byte: u8) -> Input? {
   // Nothing of a line is kept once it has ended.
   claim if result is not none { self == (old self).after_line(byte) }
 
-  // An ordinary character is added to the line, or else the whole line will be refused.
+  // An ordinary character is kept.
   claim if old @key_code == :outside and byte >= ' ' and byte != delete {
-    if old @typed.size < @max_size { @typed == old @typed + [byte] } else { @is_too_long }
+    @has_added(byte, old self)
   }
 
   was_after_return = replace(edit @is_after_return, byte == '\r')
@@ -71,6 +71,11 @@ pub fn LineEditor.push(edit self, byte: u8) -> Input? {
 
 pub spec fn LineEditor.is_ended_by(self, byte: u8) -> Bool {
   byte == '\r' or (byte == '\n' and not @is_after_return)
+}
+
+// Whether a byte has been added to the line, or else the whole line will be refused.
+pub spec fn LineEditor.has_added(self, byte: u8, before: LineEditor) -> Bool {
+  if before.typed.size < @max_size { @typed == before.typed + [byte] } else { @is_too_long }
 }
 
 pub spec fn LineEditor.after_line(self, ending: u8) -> LineEditor {
