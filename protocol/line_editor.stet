@@ -139,6 +139,7 @@ fn LineEditor.text(self) -> Text {
 }
 
 pub fn LineEditor.erase_character(edit self) {
+  @key_code = :outside
   if @typed.is_empty() { return }
   @typed.truncate(last_character_start(@typed))
 }
