@@ -98,6 +98,14 @@ class ServerTest(unittest.TestCase):
             page = rows(bob.enter(""))
         self.assertEqual(" ".join(seen + page).split(), whole_log)
 
+    def test_a_synch_leaves_the_next_command_alone(self):
+        # Telnet's Synch is IAC DM, sent as urgent data. Clients differ in which byte they mark.
+        for urgent, rest in [(b"\xff\xf2", b""), (b"\xff", b"\xf2")]:
+            player = self.join("Ann", 80, 24, b"dumb")
+            player.socket.send(urgent, socket.MSG_OOB)
+            player.socket.sendall(rest)
+            self.assertEqual(rows(player.enter("look"))[0], "The Lantern Room")
+
     def test_a_raw_connection_is_greeted_in_plain_text(self):
         with socket.create_connection(("127.0.0.1", self.port), timeout=20) as raw, raw.makefile("rb") as text:
             self.assertEqual(text.readline(), b"\xff\xfd\x1f\xff\xfd\x18Welcome to the Lighthouse.\r\n")
