@@ -52,7 +52,7 @@ int main(void) {
 | `client`, `is_negotiating` | Say what the client has agreed to, and whether answers are still to come |
 | `paused_size` | Says how many characters are paused. Each takes 16 bytes |
 
-The header, dist/c/telnet.h, has the details. Use a session from one thread at a time. The library never drops output by itself, so disconnect a player whose `output` and `paused_size` grow too large, as hosts/c/server.c does.
+The header, dist/c/telnet.h, has the details. Use a session from one thread at a time. Set `SO_OOBINLINE` on each socket, or a client's Synch, which may follow Ctrl-C, loses a byte and spoils the next command. The library never drops output by itself, so disconnect a player whose `output` and `paused_size` grow too large, as hosts/c/server.c does.
 
 ## What's proved
 Each call's claims are above its code, and the rules that span several calls are in laws/ and proved.stet. `stet prove --list-claims` lists them all.

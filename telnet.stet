@@ -56,7 +56,8 @@ export fn Session.new(max_command_size: Size) -> Session {
 }
 
 // Takes bytes from the socket, in pieces of any size, and returns the lines that they finish.
-// While text is paused, a blank line or `q` is for the pager, and isn't returned.
+// While text is paused, a blank line or `q` is for the pager, and isn't returned. Set SO_OOBINLINE
+// on the socket, so that it doesn't hold back a byte of Telnet's Synch.
 export fn Session.receive(edit self, bytes: [u8]) -> List<Input> {
   spec before = (old @pager).held()
 

@@ -128,7 +128,10 @@ static void accept_player(int listener) {
 
   Player *player = players;
   while (player < players + MAX_PLAYERS && player->stage != ABSENT) player++;
-  if (player == players + MAX_PLAYERS || fcntl(socket, F_SETFL, O_NONBLOCK) < 0) {
+
+  // Without SO_OOBINLINE, one byte of Telnet's Synch is lost, and the other spoils the next command.
+  if (player == players + MAX_PLAYERS || fcntl(socket, F_SETFL, O_NONBLOCK) < 0 ||
+      setsockopt(socket, SOL_SOCKET, SO_OOBINLINE, &(int){1}, sizeof(int)) < 0) {
     close(socket);
     return;
   }
