@@ -208,6 +208,12 @@ export fn Session.set_prompt(edit self, text: [u8]) {
 export fn Session.hide_input(edit self, is_hidden: Bool) {
   claim @editor.is_hiding == is_hidden and @pager == old @pager
   claim @editor.max_size == old @editor.max_size
+
+  // The output that's waiting is kept, and all that's added is an offer to echo, or its withdrawal.
+  claim @outbox == old @outbox or @outbox == old @outbox + answer_to(:do, 1, is_hidden)
+
+  // The offer is made, unless it already has been or the client has yet to answer the last one.
+  claim if is_hidden and old @negotiation.can_offer_echo() { @outbox != old @outbox }
   claim terminates
 
   @editor.hide(is_hidden)

@@ -42,6 +42,18 @@ pub fn a_request_leaves_the_line_alone(take session: Session, verb: Verb, option
     and session.decoder.state == :typing
 }
 
+// Nor does a command of two bytes, such as a keepalive or a Synch, unless it's one that erases.
+pub fn a_short_command_leaves_the_line_alone(take session: Session, code: u8) -> Bool {
+  require session.decoder.state == :typing, code < 250, code is not 244 | 247 | 248
+  claim result
+
+  editor = copy session.editor
+  session.receive([255]).is_empty()
+    and session.receive([code]).is_empty()
+    and session.editor == editor
+    and session.decoder.state == :typing
+}
+
 // Nor does a subnegotiation, whatever its length and contents.
 pub fn a_subnegotiation_leaves_the_line_alone(take session: Session, payload: [u8]) -> Bool {
   require session.decoder.state == :typing

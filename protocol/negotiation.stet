@@ -66,6 +66,8 @@ pub fn Negotiation.hide_input(edit self, is_hidden: Bool, edit out: List<u8>) {
   send(@echo.want(is_hidden), :ours, echo_code, edit out)
 }
 
+pub spec fn Negotiation.can_offer_echo(self) -> Bool { @echo.state == :off and not @echo.is_wanted }
+
 pub fn Negotiation.receive(edit self, verb: Verb, code: u8, edit out: List<u8>) {
   // A request for the current setting gets no reply, whichever option it names.
   claim if (old self).is_current_setting(verb, code) { out == old out }
