@@ -54,6 +54,17 @@ int main(void) {
 
 The header, dist/c/telnet.h, has the details. Use a session from one thread at a time. Set `SO_OOBINLINE` on each socket, or a client's Synch, which may follow Ctrl-C, loses a byte and spoils the next command. The library never drops output by itself, so disconnect a player whose `output` and `paused_size` grow too large, as hosts/c/server.c does.
 
+## Limits
+- **Colors are ANSI codes,** as in `ESC [ 31 m`, so translate your own markup first. A color with colons, such as `38:5:208`, is left out, and its text keeps the color before it.
+- **Widths are counted a character at a time.** ❤️ is one column, as in tmux, so a row of them overflows a terminal that draws each in two. A joined emoji may be split across rows.
+- **Don't let `q` mean quit.** One that arrives together with the command that begins a pause goes to the game. And during a pause, a blank line or `q` is for the pager even while typing is hidden.
+- **An idle player's text is paused.** After a screenful of chat or changed prompts with no Enter, `write` shows only the pager's prompt.
+- **Clients show their own typing.** The library only offers to echo in order to hide a password, and otherwise refuses. So a row can be joined to keys that were typed while it was on its way, or to a password that a client shows with no prompt before it.
+- **A request about echo is never repeated,** as RFC 1143 says. A client that hides typing without saying so is never told to stop, and one that stops without saying so shows the next password. `client` says what it has agreed to. If you stop hiding before anything has been typed, what's typed next may be redrawn, even if the client is still hiding it.
+- **A subnegotiation is never given up on,** so that none of it can get into a command. A client that doesn't double the 255 in a height of 255 is unheard until it sends another size, and a width of 255 that's sent that way is ignored.
+- **A client that asks again whenever it's refused is refused each time,** since Telnet requires an answer.
+- **LF CR counts as two line endings,** and the Linux console's F1 to F5 each leave a letter in the command.
+
 ## What's proved
 Each call's claims are above its code, and the rules that span several calls are in laws/ and proved.stet. `stet prove --list-claims` lists them all.
 
