@@ -300,6 +300,14 @@ fn Session.receive_byte(edit self, byte: u8) -> Input? {
       and (@cursor is :after_prompt(_)) == (before.cursor is :after_prompt(_))
   }
 
+  // Until a row follows the player's Enter, anything that they type is known to be on the screen.
+  claim if before.decoder.state == :typing
+      and byte != iac
+      and @editor.has_visible_text()
+      and @pager.rows_used == 0 {
+    @cursor != :on_empty_row
+  }
+
   claim if is_enter and before.is_paused() and is_quit(entered) {
     result is none and @outbox == echoed and @pager.held().is_empty() and @pager.rows_used == 0
   }
@@ -433,8 +441,8 @@ fn Session.leave_prompt(edit self) {
 fn Session.input_rows(self) -> Size {
   claim match @cursor {
     :on_empty_row => result == 0
-    :after_typing => result >= 1
-    :after_prompt(rows) => result >= rows
+    :after_typing => result >= 1 and result >= @prompt_rows([]).size
+    :after_prompt(rows) => result >= rows and result >= @prompt_rows(@current_prompt()).size
   }
 
   // The command may have grown since, but what was shown is still there if it was erased or hidden.

@@ -125,6 +125,11 @@ fn Session.shown(edit self) -> Text {
   @flush().replace([255, 249], "$").replace("\r\n", "|").replace("\u{1b}", "^").utf8_lossy()
 }
 
+// Returns lines such as L1 to L20.
+fn numbered(letter: Str, count: Size) -> Text {
+  List.filled_by(count, at => "{letter}{at + 1}").join("\n")
+}
+
 test "a message is wrapped and colored for each client" {
   room = "An \u{1b}[38;5;208morange\u{1b}[0m glow fills the cave.\n"
   var narrow = connected(14, 24, "xterm-256color"), wide = connected(30, 24)
@@ -186,6 +191,25 @@ test "a message leaves the row of a command that was typed at an empty prompt, a
   _ = session.flush()
   session.interrupt("It rains.")
   expect session.shown() == "|It rains.|"
+}
+
+test "a page counts every row of a command that was typed ahead" {
+  var session = connected(40, 10)
+  session.set_prompt("> ")
+  _ = session.flush()
+  expect session.receive("look\r\n{"x".repeat(90)}") == [:command("look")]
+  session.write(numbered("L", 20))
+  forty = "x".repeat(40)
+  expect session.shown() == "|L1|L2|L3|[Enter: more, q: stop]|{forty}|{forty}|xxxxxxxxxx$"
+}
+
+test "a reply to negotiation doesn't join a message to a command that was typed ahead" {
+  var session = connected(40, 10)
+  session.set_prompt("> ")
+  _ = session.flush()
+  expect session.receive(concat(["look\r\n", [255, 251, 201], "say hel"])) == [:command("look")]
+  session.write("A cave.")
+  expect session.flush() == concat([[255, 254, 201], "\r\nA cave.\r\n> say hel", [255, 249]])
 }
 
 test "typing that arrives before a page has been sent doesn't make the page taller" {
