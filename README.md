@@ -81,4 +81,6 @@ Each call's claims are above its code, and the rules that span several calls are
 ## What's tested
 tests/screen.tests plays the calls in any order against a screen of its own, and checks the width, colors, page height, order of the text, prompt and password as a player would see them. Other tests negotiate with a client that acknowledges everything.
 
+test/every_call.sh proves that no method but `receive` and `write` changes paused text, including any that's added later. It does so on a copy of the source, since the header would call a claim of that form unproved.
+
 test/hosts.sh makes a release, and fails if the header calls any claim unproved or weak. It checks the library from C with 4 MB messages and random bytes, and plays the example server over sockets. Nothing is proved about the C code. curl's Telnet client has been tried by hand, but no real MUD client has.

@@ -33,9 +33,10 @@ type Cursor =
   // The prompt and the command after it have taken at least this many rows.
   | after_prompt(Size)
 
-// A call that's added later can't use the pager to change paused text. Each of today's calls also
-// claims what it does to it. A `claim every method` on Session would say both, but the C header
-// lists such a claim as not proved even when it is.
+// A call that's added later can't change paused text by using the pager, or by starting again. For
+// any other way, test/every_call.sh proves a `claim every pub method` on a copy of Session. That
+// claim can't stand here, since the C header lists it as not proved even when it is.
+claim never uses Session.new except [Session.new]
 claim never uses Pager.new except [Session.new]
 claim never uses Pager.add except [Session.write]
 claim never uses Pager.next_row except [Session.write, Session.receive]

@@ -337,6 +337,34 @@ test "a message or a new prompt doesn't disturb the pause" {
   expect session.receive("\r\n\r\n") == [] and session.shown() == "4|5|6|7|8|9|? $"
 }
 
+// Returns a session that has shown L1 to L4 of 20 lines.
+fn reading_scroll() -> Session {
+  var session = connected(40, 5)
+  session.set_prompt("> ")
+  session.write(numbered("L", 20))
+  expect session.shown() == "L1|L2|L3|L4|{more}"
+  session
+}
+
+test "only receive and write change paused text" {
+  var session = reading_scroll()
+  size = session.paused_size()
+  match each(0..8) {
+    0 => session.interrupt("Ouch!")
+    1 => session.set_prompt("? ")
+    2 => session.hide_input(each(true, false))
+    3 => session.show_prompt()
+    4 => session.mark_sent(session.output().size)
+    5 => _ = session.client()
+    6 => _ = session.is_negotiating()
+    else => _ = Session.new(100)
+  }
+
+  _ = session.flush()
+  expect session.paused_size() == size
+  expect session.receive("\r\n") == [] and session.shown() == "L5|L6|L7|L8|{more}"
+}
+
 test "an interruption is shown at once, and never pauses" {
   var session = paused()
   session.interrupt("a\nb\nc\nd")
