@@ -477,6 +477,17 @@ test "a password that's entered during a pause turns the page, and isn't sent ba
   expect session.shown() == "{enter}4|5|6|{more}"
 }
 
+// These are пароль and секрет in Windows-1251.
+const first_password: List<u8> = [0xef, 0xe0, 0xf0, 0xee, 0xeb, 0xfc]
+const second_password: List<u8> = [0xf1, 0xe5, 0xea, 0xf0, 0xe5, 0xf2]
+
+test "a password that isn't UTF-8 doesn't reach the game as text" {
+  var session = connected(40, 24)
+  session.hide_input(true)
+  inputs = session.receive(concat([each(first_password, second_password), "\r\n"]))
+  expect inputs.size == 1 and inputs[0] is not :command(_)
+}
+
 test "the line after a password is redrawn again" {
   var session = connected(40, 24)
   session.hide_input(true)
