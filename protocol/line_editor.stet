@@ -101,6 +101,11 @@ pub fn LineEditor.line(self) -> Input {
   claim if result is :command(text) { not @is_too_long and is_clean(text) }
   claim if result == :too_long { @is_too_long or @typed.utf8() is none }
 
+  // A password has the very characters that were typed, apart from controls.
+  claim if @is_secret and result is :command(text) {
+    @typed.utf8() is some(typed) and text.char_list() == printable(typed.char_list())
+  }
+
   // The text can be longer than what was typed, since U+FFFD takes three bytes.
   text = @text()
   if @is_too_long or text.size > @max_size { :too_long } else { :command(text) }
@@ -109,6 +114,8 @@ pub fn LineEditor.line(self) -> Input {
 spec fn is_clean(text: [u8]) -> Bool {
   every byte in text { byte >= ' ' and byte != delete and byte != 255 }
 }
+
+spec fn printable(chars: [Char]) -> [Char] { chars.filter(char => not char.is_unsafe_to_print()) }
 
 pub fn LineEditor.hide(edit self, is_hiding: Bool) {
   claim @is_hiding == is_hiding
@@ -129,9 +136,13 @@ pub fn LineEditor.visible_text(self) -> Text {
 // A byte that isn't UTF-8 becomes U+FFFD.
 fn LineEditor.text(self) -> Text {
   claim is_clean(result) and result.size <= @typed.utf8_lossy().size
+  claim result.char_list() == printable(@typed.utf8_lossy().char_list())
 
   var text = ""
   for char in @typed.utf8_lossy().chars {
+    invariant text.char_list() + printable(_rest.char_list())
+      == printable(@typed.utf8_lossy().char_list())
+
     if not char.is_unsafe_to_print() { text.push_char(char) }
   }
 
