@@ -2,7 +2,6 @@
 
 ## Open questions
 - **What does a command do while text is paused?** It reaches the game, and also turns the page. Only `q` throws paused text away.
-- **Do you have players whose clients don't use UTF-8?** Each byte that isn't UTF-8 becomes U+FFFD, so in Windows-1251 the passwords `пароль` and `секрет` reach the game as the same text. A game should refuse a password that has U+FFFD in it. The library could instead read such a line as Latin-1, which would keep them apart but show the wrong letters.
 - **Should a run of commands turn a page each?** It does, so `n`, `n`, `n` during a pause sends three pages at once, and the first two scroll away. A command could leave the page alone instead, but its reply would still wait.
 
 ## Rules that must always hold
@@ -11,7 +10,7 @@
 3. No row is wider than my window, and color codes take up no width.
 4. Paused text resumes exactly where it stopped. Nothing is lost or shown twice.
 5. After an interruption, I see my prompt again.
-6. My password is never sent back to my screen.
+6. A hidden line never reaches the game with a byte replaced by U+FFFD, and is never sent back to my screen.
 7. Nothing that a player sends can crash the server.
 
 ## Other rules
@@ -21,10 +20,10 @@
 - Only a client that begins with a name of its own, as MUD clients do, is asked for more names, up to three in all.
 - A client that withdraws an option goes back to 80 by 24, or to plain text. Options other than our three are refused.
 - A client may turn each option on unasked 100 times in a connection, and is then refused. Otherwise one that turns an option off and on before we've answered could go round forever.
-- All text is UTF-8 in both directions, whatever the client. A byte that isn't becomes U+FFFD.
+- All text is UTF-8 in both directions, whatever the client. A byte that isn't becomes U+FFFD, unless it's in a hidden line.
 - A line ends at CR LF, CR NUL, CR or LF. Its spaces are kept, and a tab becomes a space.
 - Backspace, Delete, Ctrl-U and Telnet's erase and interrupt commands edit the line. Other control characters and arrow keys are left out.
-- A line that's too long is refused whole, and never cut short. A byte that isn't UTF-8 counts as three.
+- A line that's too long is refused whole, and never cut short. A byte that isn't UTF-8 counts as three, or as one in a hidden line.
 - A subnegotiation lasts until IAC SE. It's ignored if it's damaged, or longer than 64 bytes.
 - In outgoing text, tabs stop at every 8th column, and other control characters and escape codes are left out.
 - Rows break at spaces, and a word is only split if it's wider than the window.

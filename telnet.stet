@@ -46,7 +46,8 @@ const more_prompt: List<Cell> = parse("\u{1b}[7m[Enter: more, q: stop]\u{1b}[0m 
 
 // Begins a session, whose first output asks for the client's window size and terminal type. A line
 // of more than `max_command_size` bytes will be reported as `too_long`. A byte that isn't UTF-8
-// counts as the three of the U+FFFD that replaces it, so no command is ever longer than that.
+// counts as the three of the U+FFFD that replaces it, so no command is ever longer than that. In a
+// hidden line it counts as one, and is never replaced.
 export fn Session.new(max_command_size: Size) -> Session {
   claim result.editor.max_size == max_command_size
 
@@ -205,7 +206,8 @@ export fn Session.set_prompt(edit self, text: [u8]) {
 }
 
 // Asks the client to stop showing what the player types, as for a password, or to show it again.
-// A client may refuse, and `client` says whether it has agreed.
+// A client may refuse, and `client` says whether it has agreed. Either way, a hidden line that
+// isn't UTF-8 will be reported as `not_utf8`.
 export fn Session.hide_input(edit self, is_hidden: Bool) {
   claim @editor.is_hiding == is_hidden and @pager == old @pager
   claim @editor.max_size == old @editor.max_size

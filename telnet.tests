@@ -482,10 +482,38 @@ const first_password: List<u8> = [0xef, 0xe0, 0xf0, 0xee, 0xeb, 0xfc]
 const second_password: List<u8> = [0xf1, 0xe5, 0xea, 0xf0, 0xe5, 0xf2]
 
 test "a password that isn't UTF-8 doesn't reach the game as text" {
+  var session = Session.new(12)
+  session.hide_input(true)
+  expect session.receive(concat([first_password, "\r\n"])) == [:not_utf8]
+  expect session.receive(concat([second_password, "\r\n"])) == [:not_utf8]
+  expect session.receive("пароль\r\n") == [:command("пароль")]
+  session.hide_input(false)
+  expect session.receive(concat(["caf", [0xe9], "\r\n"])) == [:command("caf\u{fffd}")]
+}
+
+test "a password is only too long if more bytes than the limit were typed" {
+  var session = Session.new(12)
+  session.hide_input(true)
+  expect session.receive(concat([List.filled(12, u8(0xe9)), "\r\n"])) == [:not_utf8]
+  expect session.receive(concat([List.filled(13, u8(0xe9)), "\r\n"])) == [:too_long]
+  expect session.receive("aпароль\r\n") == [:too_long]
+}
+
+test "a line that isn't UTF-8 is refused if any of it was hidden, and isn't sent back" {
+  var session = connected(40, 24)
+  is_start_hidden = each(true, false)
+  (start, end) = each<(List<u8>, List<u8>)>(([0xe9], ['x']), (['x'], [0xe9]))
+  session.hide_input(is_start_hidden)
+  _ = session.receive(start)
+  session.hide_input(not is_start_hidden)
+  _ = session.flush()
+  expect session.receive(concat([end, "\r\n"])) == [:not_utf8] and session.shown() == ""
+}
+
+test "a password may have a U+FFFD of its own, or a bad byte that was erased" {
   var session = connected(40, 24)
   session.hide_input(true)
-  inputs = session.receive(concat([each(first_password, second_password), "\r\n"]))
-  expect inputs.size == 1 and inputs[0] is not :command(_)
+  expect session.receive(concat(["\u{fffd}", [0xe9, 0x08], "\r\n"])) == [:command("\u{fffd}")]
 }
 
 test "the line after a password is redrawn again" {

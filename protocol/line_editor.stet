@@ -6,6 +6,9 @@ pub type Input =
   | command(Text)
   // The line was thrown away, since part of a command could mean something else.
   | too_long
+  // Some of the line was hidden, and it isn't UTF-8. It was thrown away, since replacing its bytes
+  // would make different passwords the same.
+  | not_utf8
 
 // Where we are in the escape code that a key such as an arrow sends.
 type KeyCode = outside | after_escape | inside
@@ -99,16 +102,20 @@ pub spec fn LineEditor.differs_only_in_secret(self, other: LineEditor) -> Bool {
 // Returns what Enter would give now.
 pub fn LineEditor.line(self) -> Input {
   claim if result is :command(text) { not @is_too_long and is_clean(text) }
-  claim if result == :too_long { @is_too_long or @typed.utf8() is none }
+  claim if result == :too_long { @is_too_long or (not @is_secret and @typed.utf8() is none) }
+  claim if result == :not_utf8 { not @is_too_long and @is_secret and @typed.utf8() is none }
 
   // A password has the very characters that were typed, apart from controls.
   claim if @is_secret and result is :command(text) {
     @typed.utf8() is some(typed) and text.char_list() == printable(typed.char_list())
   }
 
+  if @is_too_long { return :too_long }
+  if @is_secret and @typed.utf8() is none { return :not_utf8 }
+
   // The text can be longer than what was typed, since U+FFFD takes three bytes.
   text = @text()
-  if @is_too_long or text.size > @max_size { :too_long } else { :command(text) }
+  if text.size > @max_size { :too_long } else { :command(text) }
 }
 
 spec fn is_clean(text: [u8]) -> Bool {

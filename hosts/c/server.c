@@ -159,6 +159,9 @@ static bool read_from(Player *player) {
     if (player->stage == CONNECTING) greet(player);
     if (input->kind == telnet_Input_too_long) {
       tell(player, "That line is too long.");
+    } else if (input->kind == telnet_Input_not_utf8) {
+      // The stage is unchanged, so a player who's signing in is asked for the password again.
+      tell(player, "That line isn't UTF-8. Set your client to UTF-8, and try again.");
     } else {
       char line[MAX_LINE];  // A command has no zero after it, so we copy it.
       snprintf(line, sizeof line, "%.*s", (int)input->command.size, input->command.data);

@@ -15,7 +15,7 @@ COMMAND = re.compile(rb"\xff[\xfb-\xfe].|\xff\xfa.*?\xff\xf0|\xff\xf9", re.DOTAL
 class Player:
     """A client that acknowledges every message, which makes a careless server loop."""
 
-    def __init__(self, port, name, width, height, terminal):
+    def __init__(self, port, name, width, height, terminal, password=b"xyzzy"):
         self.socket = socket.create_connection(("127.0.0.1", port), timeout=20)
         self.unread = b""
         self.commands = []
@@ -29,7 +29,8 @@ class Player:
         }
         self.read_to_prompt()
         self.enter(name)
-        self.room = self.enter("xyzzy")
+        self.socket.sendall(password + b"\r\n")
+        self.room = self.read_to_prompt()
 
     def read_to_prompt(self):
         text = b""
@@ -105,6 +106,13 @@ class ServerTest(unittest.TestCase):
             player.socket.send(urgent, socket.MSG_OOB)
             player.socket.sendall(rest)
             self.assertEqual(rows(player.enter("look"))[0], "The Lantern Room")
+
+    def test_a_password_that_is_not_utf8_is_asked_for_again(self):
+        player = self.join("Ann", 80, 24, b"dumb", "пароль".encode("cp1251"))
+        refusal = "That line isn't UTF-8. Set your client to UTF-8, and try again."
+        self.assertEqual(rows(player.room), ["", refusal, "Password (any will do): "])
+        self.assertNotIn(b"\xff\xfc\x01", player.commands)  # Typing is still hidden.
+        self.assertIn("The Lantern Room", rows(player.enter("пароль")))
 
     def test_a_raw_connection_is_greeted_in_plain_text(self):
         with socket.create_connection(("127.0.0.1", self.port), timeout=20) as raw, raw.makefile("rb") as text:
