@@ -40,7 +40,7 @@ claim never uses Session.new except [Session.new]
 claim never uses Pager.new except [Session.new]
 claim never uses Pager.add except [Session.write]
 claim never uses Pager.next_row except [Session.write, Session.receive]
-claim never uses Pager.discard except [Session.write, Session.receive]
+claim never uses Pager.discard except [Session.receive]
 
 const more_prompt: List<Cell> = parse("\u{1b}[7m[Enter: more, q: stop]\u{1b}[0m ")
 

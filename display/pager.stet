@@ -3,32 +3,29 @@
 
 import ../protocol/negotiation { Height, Width, max_window_size }
 import ./cells { Cell }
+import ./queue { Queue }
 import ./wrap { first_row, is_blank, width_of }
 
 // Counting stops at the height of the tallest window, since any page is full by then.
 pub type RowCount = Int where 0 <= it <= max_window_size
 
 pub type Pager {
-  cells: List<Cell> = [],
-  // The cells before this have been shown.
-  start: Size = 0,
+  queue: Queue = Queue.new(),
   // How many rows have been drawn since the player last pressed Enter.
   pub readonly rows_used: RowCount = 0,
-} where start <= cells.size
+}
   // Nothing else disturbs the text that's held.
   claim every method except [add, next_row, discard] { @held() == (old self).held() }
 
 pub fn Pager.new() -> Pager { Pager {} }
 
-pub fn Pager.held(self) -> [Cell] { @cells[@start..] }
+pub fn Pager.held(self) -> [Cell] { @queue.text() }
 
 // Adds text after what's held.
 pub fn Pager.add(edit self, text: [Cell]) {
   claim @held() == (old self).held() + text and @rows_used == old @rows_used
 
-  // Waiting until half has been shown keeps the cost of moving the rest in proportion.
-  if @start > @cells.size / 2 { self = Pager { cells: @held(), rows_used: @rows_used } }
-  @cells.extend(text)
+  @queue.add_last(text)
 }
 
 // Takes the next row, unless there's none or the page is full.
@@ -59,9 +56,8 @@ pub fn Pager.next_row(edit self, width: Width, page_rows: Height) -> List<Cell>?
   if @held().is_empty() or @rows_used >= page_rows { return none }
   row = first_row(@held(), width)
   shown = copy @held()[..row.end]
-  @start += row.next
+  @queue.skip(row.next)
   @rows_used += 1
-  if @start == @cells.size { @discard() }
   shown
 }
 
