@@ -346,6 +346,63 @@ fn reading_scroll() -> Session {
   session
 }
 
+test "a command is answered during a pause, and doesn't turn the page" {
+  var session = reading_scroll()
+  expect session.receive("flee\r\n") == [:command("flee")]
+  session.write("You flee north!")
+  expect session.shown() == "You flee north!|{more}"
+  expect session.receive("\r\n") == [] and session.shown() == "L5|L6|L7|L8|{more}"
+}
+
+test "a run of commands is answered in order, and turns no page" {
+  var session = reading_scroll()
+  expect session.receive("n\r\nn\r\nn\r\n") == [:command("n"), :command("n"), :command("n")]
+  for room in ["Hall", "Yard", "Gate"] { session.write(room) }
+  expect session.shown() == "Hall|Yard|Gate|{more}"
+  expect session.receive("\r\n") == [] and session.shown() == "L5|L6|L7|L8|{more}"
+}
+
+test "a long answer is paused ahead of older text, and after a blank line messages wait again" {
+  var session = reading_scroll()
+  expect session.receive("look\r\n") == [:command("look")]
+  session.write(numbered("R", 6))
+  session.write("Done")
+  expect session.shown() == "R1|R2|R3|R4|{more}"
+  expect session.receive("\r\n") == [] and session.shown() == "R5|R6|Done|L5|{more}"
+  session.write("Bell")
+  expect session.shown() == ""
+  expect session.receive("\r\n".repeat(4)) == []
+  expect session.shown().ends_with("|L19|L20|Bell|> $")
+}
+
+// Returns a session that has also shown R1 to R4, of an answer of 6 lines.
+fn reading_answer() -> Session {
+  var session = reading_scroll()
+  expect session.receive("look\r\n") == [:command("look")]
+  session.write(numbered("R", 6))
+  expect session.shown() == "R1|R2|R3|R4|{more}"
+  session
+}
+
+test "an answer goes ahead of an earlier answer that's paused" {
+  var session = reading_answer()
+  expect session.receive("score\r\n") == [:command("score")]
+  session.write("9 hp")
+  expect session.shown() == "9 hp|{more}"
+  expect session.receive("\r\n") == [] and session.shown() == "R5|R6|L5|L6|{more}"
+}
+
+test "q drops a paused answer, and the older text too" {
+  var session = reading_answer()
+  if each(true, false) {
+    _ = session.receive("score\r\n")
+    session.write("9 hp")
+    _ = session.flush()
+  }
+
+  expect session.receive("q\r\n") == [] and session.paused_size() == 0 and session.shown() == "> $"
+}
+
 test "only receive and write change paused text" {
   var session = reading_scroll()
   size = session.paused_size()
