@@ -4,7 +4,7 @@
 // Players are strangers, and a panic would end the whole server.
 must not panic
 
-part laws/commands, laws/negotiation, laws/password
+part laws/commands, laws/negotiation, laws/password, laws/pause
 
 import ./display/cells { Cell, draw, drawing_of, parse }
 import ./display/page { lines_of, page_of, rest_of, row_count_of, whole_of }

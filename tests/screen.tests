@@ -56,6 +56,9 @@ type Player {
   ink: Text = "",
   // The part of the story that's been written, and is neither seen nor given up.
   unread: Text = "",
+  // How much of the end of that was paused before the last command, unless the page has been
+  // turned.
+  older_size: Int = 0,
   next_word: Int = 1,
   prompt: Prompt = :empty,
   is_hiding: Bool = false,
@@ -80,7 +83,7 @@ fn Player.take_step(edit self, step: Step) {
     :write(count, has_lines) => {
       words = List.filled_by(count, at => "{@next_word + at}")
       @next_word += count
-      @unread.add(words.join(""))
+      @unread.insert(@unread.size - @older_size, words.join(""))
       @session.write(orange + words.join(if has_lines { "\n" } else { " " }))
     }
     :interrupt(count) => @interrupt(count)
@@ -139,10 +142,12 @@ fn Player.enter(edit self, line: Str) {
     (@column, @rows_since_enter, @is_row_typed_on) = (0, 0, false)
   }
 
+  is_blank = line.is_empty() and @typed == 0
   (@typed, @is_line_secret) = (0, @is_hiding)
   unread_before = @unread.size
+  @older_size = if is_blank { 0 } else { unread_before }
   @send("{line}\r\n")
-  expect unread_before == 0 or @unread.size < unread_before
+  expect not is_blank or unread_before == 0 or @unread.size < unread_before
 }
 
 // Reads all the output.
@@ -175,7 +180,7 @@ fn Player.see(edit self, char: Char) {
   if @ink.is_empty() and char == bell { expect @column == 0 }
 
   if char is '0'..='9' {
-    expect @unread.starts_with("{char}")
+    expect @unread.starts_with("{char}") and @unread.size > @older_size
     @unread = @unread[1..]
 
     // The page leaves a row for a prompt, but always has one row of its own.

@@ -1,0 +1,27 @@
+// A command is answered during a pause. The function makes the real calls, and returns whether its
+// rule held.
+
+part of telnet
+
+// Whatever is paused, the answer to a line gets a whole page, and nothing else is shown. The rest
+// of the answer then comes first, and all the older text is still there behind it.
+pub fn an_answer_never_waits_behind_older_text(
+  take session: Session,
+  text: [u8],
+) -> ProofOnly<Bool> {
+  require session.decoder.state == :typing, not session.has_line_for_pager()
+  claim result
+
+  spec older = session.pager.held()
+  spec echoed = session.outbox + if session.client().is_input_hidden { "\r\n" } else { "" }
+  message = parse(text)
+  spec answer = with_line_end(message)
+  inputs = session.receive("\r")
+  room = session.page_rows()
+  session.write(text)
+  proof_only(
+    inputs.size == 1
+      and session.outbox == echoed + page_of(answer, session.client(), room)
+      and session.pager.held() == rest_of(answer, session.client().width, room) + older
+  )
+}

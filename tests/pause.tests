@@ -1,0 +1,133 @@
+// Compares the pager with a plain list of rows. Every line here fits on a row, and the prompts take
+// one, so nothing uses the library's own wrapping.
+
+import ../telnet { Session }
+
+const more = "[Enter: more, q: stop] "
+
+// The lines that go to the game. The last two are refused.
+type Line = command | too_long | not_utf8
+
+type Count = Int where 1 <= it <= 6
+type Height = u8 where 1 <= it <= 6
+
+type Step = write(Count) | interrupt | show_prompt | enter(Line) | blank | quit
+
+type Model {
+  page_rows: Int,
+  paused: List<Text> = [],
+  // How many of the paused rows were written since the last command. It's none if the page has been
+  // turned since.
+  answer_rows: Int? = none,
+  rows_since_enter: Int = 0,
+  is_prompt_showing: Bool = false,
+  sent: Text = "",
+}
+
+fn Model.write(edit self, row: Str) {
+  at = @answer_rows else @paused.size
+  next_row = @rows_since_enter + if @is_prompt_showing { 1 } else { 0 }
+  if at == 0 and next_row < @page_rows { return @show(row) }
+
+  // The pager's prompt takes the place of the game's.
+  if @paused.is_empty() { @leave_prompt() }
+  @paused.insert(at, row)
+  @answer_rows = @answer_rows.map(count => count + 1)
+}
+
+fn Model.show(edit self, row: Str) {
+  @leave_prompt()
+  @sent.add("{row}\r\n")
+  @rows_since_enter += 1
+}
+
+fn Model.leave_prompt(edit self) {
+  if not replace(edit @is_prompt_showing, false) { return }
+  @sent.add("\r\n")
+  @rows_since_enter += 1
+}
+
+fn Model.show_prompt(edit self) {
+  if replace(edit @is_prompt_showing, true) { return }
+  @sent.add(if @paused.is_empty() { "> " } else { more })
+}
+
+fn Model.enter(edit self, is_for_game: Bool) {
+  (@rows_since_enter, @is_prompt_showing) = (0, false)
+  @answer_rows = if is_for_game { 0 } else { none }
+}
+
+fn Model.turn_page(edit self) {
+  while @rows_since_enter < @page_rows and not @paused.is_empty() { @show(@paused.remove(0)) }
+}
+
+fn play(height: Height, steps: [Step]) {
+  var session = Session.new(4), model = Model { page_rows: max(Int(height) - 1, 1) }
+  _ = session.receive([255, 250, 31, 0, 40, 0, height, 255, 240])
+  session.set_prompt("> ")
+  session.hide_input(true)  // The client never agrees, so it shows its own Enter.
+  session.mark_sent(session.output().size)
+  for number, step in steps {
+    is_paused = not model.paused.is_empty()
+    match step {
+      :write(count) => {
+        rows = List.filled_by(count, at => "{number}.{at}")
+        session.write(rows.join("\n"))
+        for row in rows { model.write(row) }
+      }
+      :interrupt => {
+        session.interrupt("Ouch!")
+        model.show("Ouch!")
+      }
+      :show_prompt => {
+        session.show_prompt()
+        model.show_prompt()
+      }
+      :enter(line) => {
+        expect match line {
+          :command => session.receive("look\r\n") == [:command("look")]
+          :too_long => session.receive("quaff\r\n") == [:too_long]
+          :not_utf8 => session.receive(['q', 0xe9, '\r', '\n']) == [:not_utf8]
+        }
+
+        model.enter(true)
+      }
+      :blank => {
+        expect session.receive("\r\n").is_empty() == is_paused
+        model.enter(not is_paused)
+        model.turn_page()
+      }
+      :quit => {
+        expect session.receive("q\r\n").is_empty() == is_paused
+        model.enter(not is_paused)
+        model.paused.clear()
+      }
+    }
+
+    expect session.output() == model.sent.bytes
+    expect session.paused_size() == model.paused.sum(row => row.size + 1)
+  }
+}
+
+test "each row is shown when a plain list says so" (height: Height, steps: List<Step>) {
+  play(height, steps)
+}
+
+// Generated steps seldom meet in the order that a rare fault needs.
+test "each row is shown when a plain list says so, after any five steps of a pause" {
+  steps: List<Step> = [
+    :write(1),
+    :write(3),
+    :interrupt,
+    :show_prompt,
+    :enter(:command),
+    :blank,
+    :quit,
+  ]
+  var plays: List<List<Step>> = [[:write(5)]]
+  for _ in 0..5 {
+    plays = plays.flat_map(earlier => steps.map(step => earlier + [step]))
+  }
+
+  for earlier in plays { play(3, earlier + [:blank, :blank, :blank]) }
+}
