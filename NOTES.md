@@ -1,17 +1,18 @@
 # Notes
 
 ## Open questions
-- **What does a command do while text is paused?** It reaches the game, and also turns the page. Only `q` throws paused text away.
-- **Should a run of commands turn a page each?** It does, so `n`, `n`, `n` during a pause sends three pages at once, and the first two scroll away. A command could leave the page alone instead, but its reply would still wait.
+None.
 
 ## Rules that must always hold
 1. Negotiation never loops. A request for the current setting gets no reply.
 2. Negotiation bytes never appear in a command, however the network splits them.
 3. No row is wider than my window, and color codes take up no width.
-4. Paused text resumes exactly where it stopped. Nothing is lost or shown twice.
-5. After an interruption, I see my prompt again.
-6. A hidden line never reaches the game with a byte replaced by U+FFFD, and is never sent back to my screen.
-7. Nothing that a player sends can crash the server.
+4. Paused text resumes exactly where it stopped, in its colors, whatever commands come in between. Nothing is shown twice, and only `q` loses any.
+5. The answer to my command never waits behind text that was paused before it, unless I've turned the page since.
+6. After an interruption, I see my prompt again.
+7. A hidden line never reaches the game with a byte replaced by U+FFFD, and is never sent back to my screen.
+8. Nothing that a player sends can crash the server.
+9. No call but `receive` and `write` changes paused text.
 
 ## Other rules
 - A client that gives no window size, or a size of 0, gets 80 columns and 24 rows. A width of 1 counts as 2.
@@ -28,5 +29,6 @@
 - In outgoing text, tabs stop at every 8th column, and other control characters and escape codes are left out.
 - Rows break at spaces, and a word is only split if it's wider than the window.
 - A screenful is counted from the player's last Enter. It includes interruptions and old prompts, and leaves room for the prompt that's set when the text is written. It has at least one row.
+- During a pause, an answer that finds the screenful full sends nothing, and leaves the pager's prompt where it is. Once part of an answer is paused, the rest waits for a blank line, even if the window grows.
 - A message, an interruption or a prompt begins on a new row, and leaves the old prompt and any typing on the screen. The new prompt is followed by any half-typed command that the client has sent, unless part of it was hidden.
 - A prompt is followed by Telnet's "go ahead", once the client has sent any negotiation.

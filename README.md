@@ -44,13 +44,15 @@ int main(void) {
 | `telnet_Session_…` | What it does |
 |-|-|
 | `receive` | Takes bytes from the socket, and returns the lines that they finish |
-| `write` | Shows a message, and pauses when the screen is full. Enter resumes it, and `q` drops the rest |
+| `write` | Shows a message, and pauses when the screen is full. A blank line resumes it, and `q` drops all that's paused |
 | `interrupt` | Shows a message at once, even during a pause. Use it for chat and attacks |
 | `set_prompt`, `show_prompt` | Set the prompt, and draw it at the end of a turn if it isn't showing |
 | `hide_input` | Asks the client to hide typing, for a password |
 | `output`, `mark_sent` | Give the bytes for the socket, and remove those that it took |
 | `client`, `is_negotiating` | Say what the client has agreed to, and whether answers are still to come |
-| `paused_size` | Says how many characters are paused. Each takes 16 bytes |
+| `paused_size` | Says how many characters are paused in all. Each takes 16 bytes |
+
+During a pause, any other line goes to the game, even a refused one. It begins a new screenful, but doesn't turn the page. What you write after it goes ahead of all the text that was paused before it, in the order written. As much as the screenful has room for is shown at once, and the rest is paused. The older text stays put until a blank line turns the page, which shows the newer text and then the older. After that, messages wait behind everything again, until the next command.
 
 The header, dist/c/telnet.h, has the details. Use a session from one thread at a time. Set `SO_OOBINLINE` on each socket, or a client's Synch, which may follow Ctrl-C, loses a byte and spoils the next command. The library never drops output by itself, so disconnect a player whose `output` and `paused_size` grow too large, as hosts/c/server.c does.
 
@@ -58,6 +60,7 @@ The header, dist/c/telnet.h, has the details. Use a session from one thread at a
 - **Colors are ANSI codes,** as in `ESC [ 31 m`, so translate your own markup first. A color with colons, such as `38:5:208`, is left out, and its text keeps the color before it.
 - **Widths are counted a character at a time.** ❤️ is one column, as in tmux, so a row of them overflows a terminal that draws each in two. A joined emoji may be split across rows.
 - **Don't let `q` mean quit.** One that arrives together with the command that begins a pause goes to the game. And during a pause, a blank line or `q` is for the pager even while typing is hidden.
+- **A blank line turns the page as soon as it's received.** If it comes before you've answered a command, as in the same packet, your answer waits behind the paused text.
 - **An idle player's text is paused.** After a screenful of chat or changed prompts with no Enter, `write` shows only the pager's prompt.
 - **A password has to be UTF-8.** A line that isn't, and any of which was hidden, is refused whole as `not_utf8`, which carries no text. Explain that and ask again, as hosts/c/server.c does. It's `too_long` instead only if more bytes than the limit were typed. In other lines, a byte that isn't UTF-8 becomes U+FFFD. That includes a password that arrives before you call `hide_input`, as in one packet with the name, so refuse a password that has U+FFFD in it too.
 - **Clients show their own typing.** The library only offers to echo in order to hide a password, and otherwise refuses. So a row can be joined to keys that were typed while it was on its way, or to a password that a client shows with no prompt before it.
@@ -74,14 +77,15 @@ Each call's claims are above its code, and the rules that span several calls are
 - **A row fits its window,** in messages, interruptions and prompts alike, by the character widths of Stet's `unicode` package. Wrapping skips only spaces and line breaks, and keeps empty lines. It only splits a word that fills a row by itself, and never breaks where a later word would have fitted. That a message begins at the left edge is only tested, and so is picking the window's size out of the stream.
 - **Color codes take up no width.** No escape or other control character but LF is left in the text that's measured. Plain ASCII is kept as it is. Reading the codes, tabs and other characters is only tested.
 - **A client only gets styles that it can show,** in messages, interruptions and prompts alike. Where 16 colors would make text match its background, it's made bold, which most such clients show as brighter. Working out its colors from its names, choosing the nearest color and spelling the code are only tested.
-- **Paused text resumes exactly where it stopped.** `write` sends as many rows as the page has room for, and pauses the rest. During a pause it only adds to the end. A line of `q` drops what's paused, and any other line sends the next page, of at least one row. No other byte and no other call touches it. If the window and colors stay the same, the pages add up to the very bytes that the text would have been without a pause.
+- **Paused text resumes exactly where it stopped.** `write` sends as many rows as the page has room for, and pauses the rest. It never changes or shows text that's already paused. A line of `q` drops all of that, and a blank line sends the next page, of at least one row. Any other line leaves it all paused, and no other byte and no other call touches it. If the window and colors stay the same, the pages add up to the very bytes that the text would have been without a pause.
+- **An answer never waits behind older text.** After any line that goes to the game, and until a blank line turns the page, what's written goes ahead of all that was paused before it, in the order written. It's shown at once, as far as the page has room.
 - **An interruption is sent whole, and counts toward the screenful.** The next `show_prompt` then draws the prompt, or during a pause the pager's. A page leaves room for either, unless the window is too small. How many rows an old prompt and the player's typing still take up is only tested.
 - **A password is never sent back.** Whichever line is entered after `hide_input`, the session and its output are the same afterward. While it's half typed, no call's output depends on it. There are two exceptions. During a pause, a blank line or `q` is still for the pager. And if hiding stops before anything has been typed, the line isn't secret. The proof doesn't cover timing, or what the game does with the line.
 - **No byte of a password is replaced.** A hidden line reaches the game with the very characters that it has when it's entered, apart from control characters. It's only refused if it's too long or isn't UTF-8.
 - **No input makes the library panic or run forever.** What it keeps of a line, a subnegotiation and a terminal's names is limited, but its output and paused text aren't. The process still ends if it runs out of memory. Sizes from C are checked on every call, and an impossible one ends it too, as when more bytes are marked as sent than there are.
 
 ## What's tested
-tests/screen.tests plays the calls in any order against a screen of its own, and checks the width, colors, page height, order of the text, prompt and password as a player would see them. Other tests negotiate with a client that acknowledges everything.
+tests/screen.tests plays the calls in any order against a screen of its own, and checks the width, colors, page height, order of the text, prompt and password as a player would see them. tests/pause.tests compares every byte that's sent during a pause with a plain list of rows. Other tests negotiate with a client that acknowledges everything.
 
 test/every_call.sh proves that no method but `receive` and `write` changes paused text, including any that's added later. It does so on a copy of the source, since the header would call a claim of that form unproved.
 

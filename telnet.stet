@@ -41,6 +41,7 @@ claim never uses Pager.new except [Session.new]
 claim never uses Pager.add except [Session.write]
 claim never uses Pager.next_row except [Session.write, Session.receive]
 claim never uses Pager.discard except [Session.receive]
+claim never uses Pager.set_aside except [Session.receive]
 
 const more_prompt: List<Cell> = parse("\u{1b}[7m[Enter: more, q: stop]\u{1b}[0m ")
 
@@ -58,8 +59,9 @@ export fn Session.new(max_command_size: Size) -> Session {
 }
 
 // Takes bytes from the socket, in pieces of any size, and returns the lines that they finish.
-// While text is paused, a blank line or `q` is for the pager, and isn't returned. Set SO_OOBINLINE
-// on the socket, so that it doesn't hold back a byte of Telnet's Synch.
+// While text is paused, a blank line or `q` is for the pager, and isn't returned. No other line
+// turns the page. Set SO_OOBINLINE on the socket, so that it doesn't hold back a byte of Telnet's
+// Synch.
 export fn Session.receive(edit self, bytes: [u8]) -> List<Input> {
   spec before = (old @pager).held()
 
@@ -104,24 +106,30 @@ export fn Session.receive(edit self, bytes: [u8]) -> List<Input> {
 
 // Shows a message, which is UTF-8 with ANSI color codes. It's wrapped to the window, and begins and
 // ends on rows of its own. Its colors end with it. What doesn't fit on the screen is paused until
-// the player presses Enter, and later messages wait behind it.
+// the player enters a blank line, and later messages wait behind it. But from a command until the
+// next blank line, messages go ahead of all the text that was paused before that command.
 export fn Session.write(edit self, text: [u8]) {
   spec before = old self
   spec added = with_line_end(parse(text))
 
-  // It waits behind any paused text.
-  claim if before.is_paused() or added.is_empty() {
+  spec used = before.rows_used_after(before.input_rows())
+  spec room = before.page_rows() - used
+  spec waits = not before.pager.newer().is_empty() or (before.is_paused() and room <= 0)
+
+  // Text that was paused before the player's command stays put, behind this.
+  claim @pager.older() == before.pager.older()
+
+  // It waits behind any other paused text, and during a pause it waits if the page is full.
+  claim if waits or added.is_empty() {
     self == Session { ..before, pager: @pager }
-      and @pager.held() == before.pager.held() + added
+      and @pager.newer() == before.pager.newer() + added
       and @pager.rows_used == before.pager.rows_used
   }
 
   // Otherwise as many of its rows are sent as the page has room for, and the rest is paused.
-  claim if not before.is_paused() and not added.is_empty() {
-    spec used = before.rows_used_after(before.input_rows())
-    spec room = before.page_rows() - used
+  claim if not waits and not added.is_empty() {
     @outbox == before.outbox + new_row(before.input_rows()) + page_of(added, @client(), room)
-      and @pager.held() == rest_of(added, @client().width, room)
+      and @pager.newer() == rest_of(added, @client().width, room)
       and @pager.rows_used == used + row_count_of(added, @client().width, room)
       and @cursor == :on_empty_row
   }
@@ -133,7 +141,7 @@ export fn Session.write(edit self, text: [u8]) {
   last = message.last() else return
   if last.char != '\n' { message.push(Cell { ..last, char: '\n' }) }
 
-  if @is_paused() {
+  if not @pager.newer().is_empty() or (@is_paused() and @is_page_full()) {
     @pager.add(message)
   } else {
     @leave_prompt()
@@ -160,7 +168,7 @@ export fn Session.interrupt(edit self, text: [u8]) {
       and @cursor == :on_empty_row
   }
 
-  claim @pager.held() == before.pager.held()
+  claim @pager.has_text_of(before.pager)
   claim @has_input_of(before) and @prompt == before.prompt
   claim terminates
 
@@ -195,7 +203,7 @@ export fn Session.set_prompt(edit self, text: [u8]) {
       and @cursor == :on_empty_row
   }
 
-  claim @pager.held() == before.pager.held() and @has_input_of(before)
+  claim @pager.has_text_of(before.pager) and @has_input_of(before)
   claim terminates
 
   prompt = parse(text)
@@ -244,7 +252,7 @@ export fn Session.show_prompt(edit self) {
       and @cursor == :after_prompt(due.size)
   }
 
-  claim @pager.held() == before.pager.held()
+  claim @pager.has_text_of(before.pager)
   claim @has_input_of(before) and @prompt == before.prompt
   claim terminates
 
@@ -282,9 +290,9 @@ export fn Session.is_negotiating(self) -> Bool { @negotiation.is_waiting() }
 
 // Returns how many characters are paused. This and the output grow for as long as the game writes
 // to a player who doesn't read, so a server should drop one who's too far behind.
-export fn Session.paused_size(self) -> Size { @pager.held().size }
+export fn Session.paused_size(self) -> Size { @pager.size() }
 
-fn Session.is_paused(self) -> Bool { not @pager.held().is_empty() }
+fn Session.is_paused(self) -> Bool { @pager.size() > 0 }
 
 // Returns the line that this byte finishes, if it's for the game.
 fn Session.receive_byte(edit self, byte: u8) -> Input? {
@@ -315,12 +323,22 @@ fn Session.receive_byte(edit self, byte: u8) -> Input? {
     result is none and @outbox == echoed and @pager.held().is_empty() and @pager.rows_used == 0
   }
 
-  // Any other line turns the page. It reaches the game, unless it's a blank line during a pause.
-  claim if is_enter and not (before.is_paused() and is_quit(entered)) {
-    @outbox == echoed + page_of(text, @client(), @page_rows())
-      and @pager.held() == rest_of(text, @client().width, @page_rows())
+  // Only a blank line turns the page. Later messages then wait behind all that's left.
+  claim if is_enter and before.is_paused() and is_blank(entered) {
+    result is none
+      and @outbox == echoed + page_of(text, @client(), @page_rows())
+      and @pager.newer() == rest_of(text, @client().width, @page_rows())
+      and @pager.older().is_empty()
       and @pager.rows_used == row_count_of(text, @client().width, @page_rows())
-      and result == if before.is_paused() and is_blank(entered) { none } else { some(entered) }
+  }
+
+  // Any other line reaches the game. It begins a screenful, and sets all the paused text aside.
+  claim if is_enter and not (before.is_paused() and (is_quit(entered) or is_blank(entered))) {
+    result == some(entered)
+      and @outbox == echoed
+      and @pager.newer().is_empty()
+      and @pager.older() == text
+      and @pager.rows_used == 0
   }
 
   claim if is_enter {
@@ -376,8 +394,14 @@ fn Session.type_key(edit self, key: u8) -> Input? {
     return none
   }
 
-  @fill_page()
-  if input is :command(line) and line.is_blank() { none } else { input }
+  if input is :command(line) and line.is_blank() {
+    @pager.bring_back()
+    @fill_page()
+    return none
+  }
+
+  @pager.set_aside()
+  input
 }
 
 // The client shows typing by itself, which moves the cursor.
@@ -389,25 +413,26 @@ fn Session.cursor_after_typing(self) -> Cursor {
   if are_rows_unsent { @cursor } else { :after_typing }
 }
 
-// Draws held text until the page is full.
+// Draws the pager's newer text until the page is full.
 fn Session.fill_page(edit self) {
   spec room = (old self).page_rows() - old @pager.rows_used
-  spec text = (old @pager).held()
+  spec text = (old @pager).newer()
   spec width = (old self).client().width
   spec all_sent = old @outbox + page_of(text, (old self).client(), room)
   spec all_rows = old @pager.rows_used + row_count_of(text, width, room)
 
   claim @outbox == all_sent and @pager.rows_used == all_rows
-  claim @pager.held() == rest_of(text, width, room)
+  claim @pager.newer() == rest_of(text, width, room) and @pager.older() == (old @pager).older()
 
   client = @client()
   page_rows = @page_rows()
   loop {
     spec room_left = page_rows - @pager.rows_used
 
-    invariant @outbox + page_of(@pager.held(), client, room_left) == all_sent
-    invariant @pager.rows_used + row_count_of(@pager.held(), width, room_left) == all_rows
-    invariant rest_of(@pager.held(), width, room_left) == rest_of(text, width, room)
+    invariant @outbox + page_of(@pager.newer(), client, room_left) == all_sent
+    invariant @pager.rows_used + row_count_of(@pager.newer(), width, room_left) == all_rows
+    invariant rest_of(@pager.newer(), width, room_left) == rest_of(text, width, room)
+    invariant @pager.older() == (old @pager).older()
 
     @draw_row(@pager.next_row(client.width, page_rows) else break)
   }
@@ -423,6 +448,9 @@ fn Session.page_rows(self) -> Height {
   reserved = max(@prompt_rows(@prompt).size, @prompt_rows(more_prompt).size)
   max(@client().height - reserved, 1)
 }
+
+// The prompt and the player's typing count, since the next row would leave them on the screen.
+fn Session.is_page_full(self) -> Bool { @pager.rows_used + @input_rows() >= @page_rows() }
 
 fn Session.draw_row(edit self, row: [Cell]) {
   claim @outbox == old @outbox + drawing_of(row, @client().colors) + "\r\n"

@@ -298,7 +298,8 @@ test "q drops the paused text" {
 test "a line that only has a q in it doesn't drop the paused text" {
   var session = paused()
   line = each("qq", "quit", "a q")
-  expect session.receive("{line}\r\n") == [:command(line)] and session.shown() == "4|5|6|{more}"
+  expect session.receive("{line}\r\n") == [:command(line)] and session.shown() == more
+  expect session.receive("\r\n") == [] and session.shown() == "4|5|6|{more}"
 }
 
 test "an option request doesn't disturb the pause" {
@@ -315,15 +316,17 @@ test "a q that's erased doesn't disturb the pause" {
   expect session.receive("\r\n") == [] and session.shown() == "4|5|6|{more}"
 }
 
-test "a line that's too long turns the page, even if it begins with q" {
+test "a line that's too long is answered like a command, even if it begins with q" {
   var session = paused()
   expect session.receive("q{" ".repeat(100)}\r\n") == [:too_long]
-  expect session.shown() == "4|5|6|{more}"
+  session.write("Too long.")
+  expect session.shown() == "Too long.|{more}"
+  expect session.receive("\r\n") == [] and session.shown() == "4|5|6|{more}"
 }
 
-test "a command reaches the game and turns the page, and its reply waits its turn" {
+test "a blank line that arrives with a command turns the page, so the reply waits its turn" {
   var session = paused()
-  expect session.receive("quaff\r\n") == [:command("quaff")]
+  expect session.receive("quaff\r\n\r\n") == [:command("quaff")]
   session.write("Gulp.")
   expect session.shown() == "4|5|6|{more}"
   expect session.receive("\r\n") == [] and session.shown() == "7|8|Gulp.|> $"
@@ -434,6 +437,11 @@ test "text resumes in its own color, wrapped to the window as it is then" {
   session.write("\u{1b}[32mMoss covers every wall of this low and winding tunnel.")
   expect session.shown().starts_with("^[0;32mMoss covers every wall^[0m|^[0;7m[Enter")
   session.interrupt("\u{1b}[31mOuch!")
+  if each(true, false) {
+    _ = session.receive("flee\r\n")
+    session.write("\u{1b}[1;34mYou can't.")
+  }
+
   _ = session.receive(window_size(40, 2))
   _ = session.flush()
   _ = session.receive("\r\n")
@@ -464,17 +472,24 @@ type Step =
 
 test "whatever happens during a pause, the story is shown once, in order" (steps: List<Step>) {
   var session = connected(24, 4), viewer = Viewer { width: 24, height: 4 }, story = ""
+  var older_size = 0  // How much of the end of the story a new message goes ahead of.
   for step in steps {
     match step {
       :write(words) => {
         session.write(
           words.map(((word, ends_line)) => "{word}{if ends_line { "\n" } else { " " }}").join("")
         )
-        for (word, _) in words { story.add("{word}") }
+        for (word, _) in words { story.insert(story.size - older_size, "{word}") }
       }
       :interrupt => session.interrupt("A bell rings somewhere far below.")
-      :enter => _ = session.receive("\r\n")
-      :command => expect session.receive("look\r\n") == [:command("look")]
+      :enter => {
+        _ = session.receive("\r\n")
+        older_size = 0
+      }
+      :command => {
+        expect session.receive("look\r\n") == [:command("look")]
+        older_size = story.size - viewer.story.size
+      }
       :resize(width, height) => {
         _ = session.receive(window_size(width, height))
         viewer = Viewer { ..viewer, width, height }
@@ -525,13 +540,13 @@ test "half a password is never redrawn, even if the client refuses or the game s
   expect session.receive("y\r\n") == [:command("xyzzy")]
 }
 
-test "a password that's entered during a pause turns the page, and isn't sent back" {
+test "a password that's entered during a pause isn't sent back" {
   var session = paused()
   session.hide_input(true)
   _ = session.flush()
   (answer, enter) = each((do_echo, "|"), (dont_echo, ""))
   expect session.receive(concat([answer, "xyzzy\r\n"])) == [:command("xyzzy")]
-  expect session.shown() == "{enter}4|5|6|{more}"
+  expect session.shown() == "{enter}{more}"
 }
 
 // These are пароль and секрет in Windows-1251.

@@ -1,5 +1,6 @@
 // Holds text until there's room for it on the screen. A row is only wrapped as it's taken, so text
-// that resumes fits the window as it is then.
+// that resumes fits the window as it is then. A command sets the text aside, so that its answer can
+// go first.
 
 import ../protocol/negotiation { Height, Width, max_window_size }
 import ./cells { Cell }
@@ -10,7 +11,8 @@ import ./wrap { first_row, is_blank, width_of }
 pub type RowCount = Int where 0 <= it <= max_window_size
 
 pub type Pager {
-  queue: Queue = Queue.new(),
+  newer_text: Queue = Queue.new(),
+  older_text: Queue = Queue.new(),
   // How many rows have been drawn since the player last pressed Enter.
   pub readonly rows_used: RowCount = 0,
 }
@@ -19,29 +21,64 @@ pub type Pager {
 
 pub fn Pager.new() -> Pager { Pager {} }
 
-pub fn Pager.held(self) -> [Cell] { @queue.text() }
+// The text that rows are taken from, and that's added to.
+pub fn Pager.newer(self) -> [Cell] { @newer_text.text() }
 
-// Adds text after what's held.
-pub fn Pager.add(edit self, text: [Cell]) {
-  claim @held() == (old self).held() + text and @rows_used == old @rows_used
+// The text that has been set aside. It stays put until it's brought back.
+pub fn Pager.older(self) -> [Cell] { @older_text.text() }
 
-  @queue.add_last(text)
+// All the text, in the order that it will be shown.
+pub spec fn Pager.held(self) -> [Cell] { @newer() + @older() }
+
+pub spec fn Pager.has_text_of(self, other: Pager) -> Bool {
+  @newer() == other.newer() and @older() == other.older()
 }
 
-// Takes the next row, unless there's none or the page is full.
+pub fn Pager.size(self) -> Size {
+  claim result == @held().size
+
+  @newer().size + @older().size
+}
+
+// Adds text after what's held, but ahead of what has been set aside.
+pub fn Pager.add(edit self, text: [Cell]) {
+  claim @newer() == (old self).newer() + text and @older() == (old self).older()
+  claim @rows_used == old @rows_used
+
+  @newer_text.add_last(text)
+}
+
+// Sets all the text aside, so that what's added next goes ahead of it.
+pub fn Pager.set_aside(edit self) {
+  claim @newer().is_empty() and @older() == (old self).held()
+
+  newer = replace(edit @newer_text, Queue.new())
+  if @older().is_empty() { @older_text = newer } else { @older_text.add_first(newer.text()) }
+}
+
+// Brings back what was set aside, behind the newer text.
+pub fn Pager.bring_back(edit self) {
+  claim @newer() == (old self).held() and @older().is_empty()
+
+  @set_aside()
+  swap(edit @newer_text, edit @older_text)
+}
+
+// Takes the newer text's next row, unless there's none or the page is full.
 pub fn Pager.next_row(edit self, width: Width, page_rows: Height) -> List<Cell>? {
-  spec before = (old self).held()
+  spec before = (old self).newer()
 
   claim (result is none) == (before.size == 0 or old @rows_used >= page_rows)
   claim if result is none { self == old self }
+  claim @older() == (old self).older()
 
   // The row begins exactly where the last one stopped, and only blanks lie between it and the rest.
   claim if result is some(row) {
-    spec taken = before.size - @held().size
+    spec taken = before.size - @newer().size
     row.size <= taken
       and 0 < taken <= before.size
       and row == before[..row.size]
-      and @held() == before[taken..]
+      and @newer() == before[taken..]
       and every i in row.size..taken { is_blank(before[i]) }
   }
 
@@ -50,13 +87,13 @@ pub fn Pager.next_row(edit self, width: Width, page_rows: Height) -> List<Cell>?
   // It breaks where the text would if it had never been paused.
   claim if result is some(row) {
     spec first = first_row(before, width)
-    row == before[..first.end] and @held() == before[first.next..]
+    row == before[..first.end] and @newer() == before[first.next..]
   }
 
-  if @held().is_empty() or @rows_used >= page_rows { return none }
-  row = first_row(@held(), width)
-  shown = copy @held()[..row.end]
-  @queue.skip(row.next)
+  if @newer().is_empty() or @rows_used >= page_rows { return none }
+  row = first_row(@newer(), width)
+  shown = copy @newer()[..row.end]
+  @newer_text.skip(row.next)
   @rows_used += 1
   shown
 }

@@ -158,7 +158,7 @@ fn is_in_line(key: u8) -> Bool { key is not '\r' | '\n' | 255 }
 
 spec fn Session.differs_only_in_secret(self, other: Session) -> Bool {
   @editor.differs_only_in_secret(other.editor)
-    and @pager.held() == other.pager.held()
+    and @pager.has_text_of(other.pager)
     and @pager.rows_used == other.pager.rows_used
     and self == Session { ..other, editor: @editor, pager: @pager }
 }

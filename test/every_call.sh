@@ -4,7 +4,7 @@
 # the source, and not on what's released. This runs in the package's folder.
 set -eu
 
-claim='claim every pub method except [receive, write] { @pager.held() == (old @pager).held() }'
+claim='claim every pub method except [receive, write] { @pager.has_text_of(old @pager) }'
 
 copy=$(mktemp -d)
 trap 'rm -rf "$copy"' EXIT
