@@ -77,7 +77,7 @@ Each call's claims are above its code, and the rules that span several calls are
 - **A row fits its window,** in messages, interruptions and prompts alike, by the character widths of Stet's `unicode` package. Wrapping skips only spaces and line breaks, and keeps empty lines. It only splits a word that fills a row by itself, and never breaks where a later word would have fitted. That a message begins at the left edge is only tested, and so is picking the window's size out of the stream.
 - **Color codes take up no width.** No escape or other control character but LF is left in the text that's measured. Plain ASCII is kept as it is. Reading the codes, tabs and other characters is only tested.
 - **A client only gets styles that it can show,** in messages, interruptions and prompts alike. Where 16 colors would make text match its background, it's made bold, which most such clients show as brighter. Working out its colors from its names, choosing the nearest color and spelling the code are only tested.
-- **Paused text resumes exactly where it stopped.** `write` sends as many rows as the page has room for, and pauses the rest. It never changes or shows text that's already paused. A line of `q` drops all of that, and a blank line sends the next page, of at least one row. Any other line leaves it all paused, and no other byte and no other call touches it. If the window and colors stay the same, the pages add up to the very bytes that the text would have been without a pause.
+- **Paused text resumes exactly where it stopped.** `write` sends as many rows as the page has room for, and pauses the rest. It never changes or shows text that's already paused. A line of `q` drops all of that, and a blank line sends the next page, of at least one row. Any other line leaves it all paused, and no other byte and no other call touches it. If the window and colors stay the same, the pages add up to the very bytes that the text would have been without a pause. An answer that goes ahead of it doesn't change its rows.
 - **An answer never waits behind older text.** After any line that goes to the game, and until a blank line turns the page, what's written goes ahead of all that was paused before it, in the order written. It's shown at once, as far as the page has room.
 - **An interruption is sent whole, and counts toward the screenful.** The next `show_prompt` then draws the prompt, or during a pause the pager's. A page leaves room for either, unless the window is too small. How many rows an old prompt and the player's typing still take up is only tested.
 - **A password is never sent back.** Whichever line is entered after `hide_input`, the session and its output are the same afterward. While it's half typed, no call's output depends on it. There are two exceptions. During a pause, a blank line or `q` is still for the pager. And if hiding stops before anything has been typed, the line isn't secret. The proof doesn't cover timing, or what the game does with the line.

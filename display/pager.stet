@@ -5,7 +5,7 @@
 import ../protocol/negotiation { Height, Width, max_window_size }
 import ./cells { Cell }
 import ./queue { Queue }
-import ./wrap { first_row, is_blank, width_of }
+import ./wrap { first_row, is_blank, is_whole_lines, width_of }
 
 // Counting stops at the height of the tallest window, since any page is full by then.
 pub type RowCount = Int where 0 <= it <= max_window_size
@@ -16,6 +16,8 @@ pub type Pager {
   // How many rows have been drawn since the player last pressed Enter.
   pub readonly rows_used: RowCount = 0,
 }
+  // So no row has parts of two messages, whichever goes first.
+  claim is_whole_lines(@newer_text.text()) and is_whole_lines(@older_text.text())
   // Nothing else disturbs the text that's held.
   claim every method except [add, next_row, discard] { @held() == (old self).held() }
 
@@ -42,6 +44,8 @@ pub fn Pager.size(self) -> Size {
 
 // Adds text after what's held, but ahead of what has been set aside.
 pub fn Pager.add(edit self, text: [Cell]) {
+  proved require is_whole_lines(text)
+
   claim @newer() == (old self).newer() + text and @older() == (old self).older()
   claim @rows_used == old @rows_used
 

@@ -47,6 +47,24 @@ pub proof fn rows_lose_nothing(cells: [Cell], width: Width) {
   }
 }
 
+pub spec fn is_whole_lines(cells: [Cell]) -> Bool {
+  cells.is_empty() or cells[cells.size - 1].char == '\n'
+}
+
+// Putting whole lines ahead of a text changes neither their rows nor its own.
+pub proof fn joined_texts_keep_their_rows(lines: [Cell], after: [Cell], width: Width) {
+  require is_whole_lines(lines), lines.size + after.size <= Size.max_items()
+  decreases lines.size
+
+  claim rows_of(lines + after, width) == rows_of(lines, width) + rows_of(after, width)
+
+  if not lines.is_empty() {
+    row = first_row(lines, width)
+    prove first_row(lines + after, width) == row
+    joined_texts_keep_their_rows(lines[row.next..], after, width)
+  }
+}
+
 // Breaks at the last space that fits. A word is only split if it's wider than a whole row.
 pub fn first_row(cells: [Cell], width: Width) -> Row {
   require not cells.is_empty()
