@@ -89,4 +89,4 @@ tests/screen.tests plays the calls in any order against a screen of its own, and
 
 test/every_call.sh proves that no method but `receive` and `write` changes paused text, including any that's added later. It does so on a copy of the source, since the header would call a claim of that form unproved.
 
-test/hosts.sh makes a release, and fails if the header calls any claim unproved or weak. It checks the library from C with 4 MB messages and random bytes, and plays the example server over sockets. Nothing is proved about the C code. curl's Telnet client has been tried by hand, but no real MUD client has.
+test/hosts.sh makes a release, and fails if the header calls any claim unproved or weak. It checks the library from C with 4 MB messages, commands at each of their pages, and random bytes, and plays the example server over sockets. Nothing is proved about the C code. curl's Telnet client has been tried by hand, but no real MUD client has.

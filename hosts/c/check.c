@@ -91,6 +91,34 @@ static void check_long_message(const char *piece, size_t size) {
   free(text);
 }
 
+// Gives two commands at each page of a long message, and each answer overflows the screen. This
+// would take minutes if an answer cost a copy of all that's paused.
+static void check_answers(size_t size) {
+  uint8_t *text = malloc(size);
+  EXPECT(text);
+  for (size_t i = 0; i < size; i++) text[i] = i % 2 ? '\n' : 'z';
+
+  telnet_Session session;
+  telnet_Session_new(100, &session);
+  count_inputs(&session, BYTES("\xff\xfa\x1f\0\x28\0\x05\xff\xf0"));
+  telnet_Session_write(&session, (telnet_Bytes){text, size});
+  size_t seen = drain(&session, 'z');
+  while (telnet_Session_paused_size(&session) > 0) {
+    for (int i = 0; i < 2; i++) {
+      EXPECT(count_inputs(&session, BYTES("look\r\n")) == 1);
+      telnet_Session_write(&session, BYTES("1\n2\n3\n4\n5"));
+      EXPECT(sends(&session, BYTES("1\r\n2\r\n3\r\n4\r\n" MORE)));
+    }
+
+    EXPECT(count_inputs(&session, BYTES("\r\n")) == 0);
+    seen += drain(&session, 'z');
+  }
+
+  EXPECT(seen == (size + 1) / 2);
+  telnet_drop_Session(&session);
+  free(text);
+}
+
 // Sends random bytes, with a great many of Telnet's commands among them, and says each line back.
 static void check_noise(size_t size) {
   static const uint8_t common[] = {255, 255, 255, 240, 240, 250, 251, 252, 253, 254, 0, 1, 24, 31, 27, '\r'};
@@ -122,6 +150,7 @@ int main(int argc, char **argv) {
   check_long_message("a \033[38;2;255;135;0mmaze\033[0m of twisty passages ", size);
   check_long_message("z", size);
   check_long_message("z\n", size);
+  check_answers(size);
   check_noise(size);
   puts("check: passed");
 }

@@ -99,6 +99,16 @@ class ServerTest(unittest.TestCase):
             page = rows(bob.enter(""))
         self.assertEqual(" ".join(seen + page).split(), whole_log)
 
+    def test_a_reader_is_answered_at_once_and_loses_nothing(self):
+        ann = self.join("Ann", 40, 12, b"xterm")
+        page, seen = rows(ann.enter("read")), []
+        while page[-1] == MORE:
+            seen += page[:-1]
+            self.assertEqual(rows(ann.enter("say hello")), ["You speak.", MORE])
+            page = rows(ann.enter(""))
+        whole_log = rows(self.join("Bob", 40, 1000, b"xterm").enter("read"))
+        self.assertEqual(seen + page, whole_log)
+
     def test_a_synch_leaves_the_next_command_alone(self):
         # Telnet's Synch is IAC DM, sent as urgent data. Clients differ in which byte they mark.
         for urgent, rest in [(b"\xff\xf2", b""), (b"\xff", b"\xf2")]:
