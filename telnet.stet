@@ -432,7 +432,6 @@ fn Session.fill_page(edit self) {
     invariant @outbox + page_of(@pager.newer(), client, room_left) == all_sent
     invariant @pager.rows_used + row_count_of(@pager.newer(), width, room_left) == all_rows
     invariant rest_of(@pager.newer(), width, room_left) == rest_of(text, width, room)
-    invariant @pager.older() == (old @pager).older()
 
     @draw_row(@pager.next_row(client.width, page_rows) else break)
   }

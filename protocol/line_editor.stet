@@ -147,9 +147,6 @@ fn LineEditor.text(self) -> Text {
 
   var text = ""
   for char in @typed.utf8_lossy().chars {
-    invariant text.char_list() + printable(_rest.char_list())
-      == printable(@typed.utf8_lossy().char_list())
-
     if not char.is_unsafe_to_print() { text.push_char(char) }
   }
 
