@@ -63,7 +63,7 @@ The header, dist/c/telnet.h, has the details. Use a session from one thread at a
 - **A blank line turns the page as soon as it's received.** If it comes before you've answered a command, as in the same packet, your answer waits behind the paused text.
 - **An idle player's text is paused.** After a screenful of chat or changed prompts with no Enter, `write` shows only the pager's prompt.
 - **A password has to be UTF-8.** A line that isn't, and any of which was hidden, is refused whole as `not_utf8`, which carries no text. Explain that and ask again, as hosts/c/server.c does. It's `too_long` instead only if more bytes than the limit were typed. In other lines, a byte that isn't UTF-8 becomes U+FFFD. That includes a password that arrives before you call `hide_input`, as in one packet with the name, so refuse a password that has U+FFFD in it too.
-- **Clients show their own typing.** The library only offers to echo in order to hide a password, and otherwise refuses. So a row can be joined to keys that were typed while it was on its way, or to a password that a client shows with no prompt before it.
+- **Clients show their own typing.** The library only offers to echo in order to hide a password, and otherwise refuses. So a row can be joined to keys that were typed while it was on its way, or to a password that a client shows with no prompt before it. Call `show_prompt` before you send the output, or the next message can also be joined to keys that arrive together with an option request.
 - **A request about echo is never repeated,** as RFC 1143 says. A client that hides typing without saying so is never told to stop, and one that stops without saying so shows the next password. `client` says what it has agreed to. If you stop hiding before anything has been typed, what's typed next may be redrawn, even if the client is still hiding it.
 - **A subnegotiation is never given up on,** so that none of it can get into a command. A client that doesn't double the 255 in a height of 255 is unheard until it sends another size, and a width of 255 that's sent that way is ignored.
 - **A client that asks again whenever it's refused is refused each time,** since Telnet requires an answer.
@@ -81,7 +81,7 @@ Each call's claims are above its code, and the rules that span several calls are
 - **An answer never waits behind older text.** After any line that goes to the game, and until a blank line turns the page, what's written goes ahead of all that was paused before it, in the order written. It's shown at once, as far as the page has room.
 - **An interruption is sent whole, and counts toward the screenful.** The next `show_prompt` then draws the prompt, or during a pause the pager's. A page leaves room for either, unless the window is too small. How many rows an old prompt and the player's typing still take up is only tested.
 - **A password is never sent back.** Whichever line is entered after `hide_input`, the session and its output are the same afterward. While it's half typed, no call's output depends on it. There are two exceptions. During a pause, a blank line or `q` is still for the pager. And if hiding stops before anything has been typed, the line isn't secret. The proof doesn't cover timing, or what the game does with the line.
-- **No byte of a password is replaced.** A hidden line reaches the game with the very characters that it has when it's entered, apart from control characters. It's only refused if it's too long or isn't UTF-8.
+- **No byte of a password is replaced.** A hidden line that reaches the game as text was UTF-8, and keeps all of its characters but those that are unsafe to print, such as controls and marks of direction. It's only refused if it's too long or isn't UTF-8. As in any line, what erasing, tabs and arrow keys do to it first is only tested.
 - **No input makes the library panic or run forever.** What it keeps of a line, a subnegotiation and a terminal's names is limited, but its output and paused text aren't. The process still ends if it runs out of memory. Sizes from C are checked on every call, and an impossible one ends it too, as when more bytes are marked as sent than there are.
 
 ## What's tested
