@@ -7,7 +7,8 @@ must not panic
 part laws/commands, laws/negotiation, laws/password, laws/pause
 
 import ./display/cells { Cell, draw, drawing_of, parse }
-import ./display/page { lines_of, page_of, rest_of, row_count_of, whole_of }
+import ./display/layout { Layout, first_row, read_message, rows_of }
+import ./display/page { page_of, rest_of, row_count_of, whole_of }
 import ./display/pager { Pager }
 import ./display/wrap
 import ./protocol/line_editor { Input, LineEditor }
@@ -38,8 +39,8 @@ type Cursor =
 // claim can't stand here, since the C header lists it as not proved even when it is.
 claim never uses Session.new except [Session.new]
 claim never uses Pager.new except [Session.new]
-claim never uses Pager.add except [Session.write]
-claim never uses Pager.next_row except [Session.write, Session.receive]
+claim never uses Pager.add except [Session.write_as]
+claim never uses Pager.next_row except [Session.write_as, Session.receive]
 claim never uses Pager.discard except [Session.receive]
 claim never uses Pager.set_aside except [Session.receive]
 
@@ -109,8 +110,16 @@ export fn Session.receive(edit self, bytes: [u8]) -> List<Input> {
 // the player enters a blank line, and later messages wait behind it. But from a command until the
 // next blank line, messages go ahead of all the text that was paused before that command.
 export fn Session.write(edit self, text: [u8]) {
+  claim (old self).after_write(:as_written, text) == some(self)
+  claim terminates
+
+  @write_as(:as_written, text)
+}
+
+// Shows a message as `write` does, in the given layout, which it keeps while it's paused.
+export fn Session.write_as(edit self, layout: Layout, text: [u8]) {
   spec before = old self
-  spec added = with_line_end(parse(text))
+  spec added = read_message(text, layout)
 
   spec used = before.rows_used_after(before.input_rows())
   spec room = before.page_rows() - used
@@ -137,9 +146,8 @@ export fn Session.write(edit self, text: [u8]) {
   claim @has_input_of(before) and @prompt == before.prompt
   claim terminates
 
-  var message = parse(text)
-  last = message.last() else return
-  if last.char != '\n' { message.push(Cell { ..last, char: '\n' }) }
+  message = read_message(text, layout)
+  if message.is_empty() { return }
 
   if not @pager.newer().is_empty() or (@is_paused() and @is_page_full()) {
     @pager.add(message)
@@ -153,8 +161,16 @@ export fn Session.write(edit self, text: [u8]) {
 // Shows a message at once, as `write` would, but without pausing and ahead of any paused text. Use
 // it for what the player didn't ask for, such as chat or an attack.
 export fn Session.interrupt(edit self, text: [u8]) {
+  claim (old self).after_interruption(:as_written, text) == some(self)
+  claim terminates
+
+  @interrupt_as(:as_written, text)
+}
+
+// Shows a message at once as `interrupt` does, in the given layout.
+export fn Session.interrupt_as(edit self, layout: Layout, text: [u8]) {
   spec before = old self
-  spec added = parse(text)
+  spec added = read_message(text, layout)
 
   // All of it is sent, from a new row, and counts toward the screenful. The prompt is then due
   // again.
@@ -163,8 +179,7 @@ export fn Session.interrupt(edit self, text: [u8]) {
   } else {
     spec left = before.input_rows()
     @outbox == before.outbox + new_row(left) + whole_of(added, @client())
-      and @pager.rows_used
-        == before.rows_used_after(left + wrap.rows_of(added, @client().width).size)
+      and @pager.rows_used == before.rows_used_after(left + rows_of(added, @client().width).size)
       and @cursor == :on_empty_row
   }
 
@@ -172,19 +187,20 @@ export fn Session.interrupt(edit self, text: [u8]) {
   claim @has_input_of(before) and @prompt == before.prompt
   claim terminates
 
-  message = parse(text)
+  message = read_message(text, layout)
   if message.is_empty() { return }
 
   @leave_prompt()
-  spec sent = @outbox
-  rows = wrap.rows(message, @client().width)
-  for at, row in rows {
-    invariant @outbox == sent + lines_of(rows[..at], @client().colors)
-
-    @draw_row(row)
+  width = @client().width
+  var rest: [Cell] = message, row_count = 0
+  while not rest.is_empty() {
+    row = first_row(rest, width)
+    @draw_row(row.cells(rest))
+    rest = rest[row.next..]
+    row_count += 1
   }
 
-  @pager.count_rows(rows.size)
+  @pager.count_rows(row_count)
 }
 
 // Sets the prompt, which may have colors and several lines. There's none at first.
@@ -516,11 +532,6 @@ spec fn new_row(prompt_rows: Int) -> [u8] {
   if prompt_rows > 0 { "\r\n" } else { [] }
 }
 
-spec fn with_line_end(text: [Cell]) -> [Cell] {
-  last = text.last() else return []
-  if last.char == '\n' { text } else { text + [Cell { char: '\n', style: last.style }] }
-}
-
 spec fn fits(input: Input, max_size: Int) -> Bool {
   if input is :command(line) { line.size <= max_size } else { true }
 }
@@ -545,9 +556,21 @@ spec fn Session.after_bytes(self, bytes: [u8]) -> Received? {
   }
 }
 
-// Only proofs call this, since they can't call a function that edits.
+// Only proofs call these, since they can't call a function that edits.
 fn Session.after_byte(self, byte: u8) -> (Session, Input?)? {
   var session = copy self
   input = session.receive_byte(byte)
   (session, input)
+}
+
+fn Session.after_write(self, layout: Layout, text: [u8]) -> Session? {
+  var session = copy self
+  session.write_as(layout, text)
+  session
+}
+
+fn Session.after_interruption(self, layout: Layout, text: [u8]) -> Session? {
+  var session = copy self
+  session.interrupt_as(layout, text)
+  session
 }

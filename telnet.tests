@@ -448,6 +448,30 @@ test "text resumes in its own color, wrapped to the window as it is then" {
   expect session.shown() == "^[0;32mof this low and winding tunnel.^[0m|"
 }
 
+// Returns a session with the prompt "> ", whose player has just entered a command.
+fn playing(width: u8, height: u8) -> Session {
+  var session = connected(width, height)
+  session.set_prompt("> ")
+  _ = session.flush()
+  expect session.receive("map\r\n") == [:command("map")]
+  session
+}
+
+test "a fixed line is cut off for the window as it is when its row is sent" {
+  var session = playing(40, 5)
+  session.write_as(:fixed, "{"x".repeat(50)}\n".repeat(5))
+  expect session.shown() == "{"x".repeat(39)}>|".repeat(4) + more
+  _ = session.receive(window_size(60, 5))
+  expect session.receive("\r\n") == [] and session.shown() == "{"x".repeat(50)}|> $"
+}
+
+test "a fixed interruption is sent whole, and counts toward the screenful" {
+  var session = playing(24, 4)
+  session.interrupt_as(:fixed, "{"x ".repeat(20)}\n".repeat(4))
+  session.write("End")
+  expect session.shown() == "{"x ".repeat(11)}x>|".repeat(4) + more
+}
+
 // A player's screen, which knows only what it's sent. The story is in digits, which nothing else
 // is.
 type Viewer { width: u8, height: u8, story: Text = "" }

@@ -5,7 +5,10 @@ import unicode
 import ../protocol/terminal { Colors }
 import ./style { Style }
 
-pub data Cell { char: Char, style: Style }
+pub data Cell { char: Char, style: Style, place: Place = :as_written }
+
+// How a row that begins at a cell is laid out.
+pub type Place = as_written | fixed
 
 const escape: Char = '\u{1b}'
 const bell: Char = '\u{7}'

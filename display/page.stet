@@ -3,7 +3,8 @@
 import ../protocol/negotiation { Client, Width }
 import ../protocol/terminal { Colors }
 import ./cells { Cell, drawing_of }
-import ./wrap { first_row, rows_of }
+import ./layout { first_row, rows_of }
+import ./row { cells_of }
 
 pub spec fn lines_of(rows: [[Cell]], colors: Colors) -> [u8] {
   rows.flat_map(row => drawing_of(row, colors) + "\r\n")
@@ -18,7 +19,9 @@ pub spec fn whole_of(text: [Cell], client: Client) -> [u8] {
 pub spec fn page_of(text: [Cell], client: Client, room: Int) -> [u8] {
   if room <= 0 or text.is_empty() { return [] }
   row = first_row(text, client.width)
-  drawing_of(text[..row.end], client.colors) + "\r\n" + page_of(text[row.next..], client, room - 1)
+  drawing_of(cells_of(row, text), client.colors)
+    + "\r\n"
+    + page_of(text[row.next..], client, room - 1)
 }
 
 // What's left of the text after that page.

@@ -1,11 +1,13 @@
-// Holds text until there's room for it on the screen. A row is only wrapped as it's taken, so text
+// Holds text until there's room for it on the screen. A row is only laid out as it's taken, so text
 // that resumes fits the window as it is then. A command sets the text aside, so that its answer can
 // go first.
 
 import ../protocol/negotiation { Height, Width, max_window_size }
 import ./cells { Cell }
+import ./layout { first_row }
 import ./queue { Queue }
-import ./wrap { first_row, is_blank, is_whole_lines, width_of }
+import ./row { cells_of }
+import ./wrap { is_whole_lines, width_of }
 
 // Counting stops at the height of the tallest window, since any page is full by then.
 pub type RowCount = Int where 0 <= it <= max_window_size
@@ -76,27 +78,18 @@ pub fn Pager.next_row(edit self, width: Width, page_rows: Height) -> List<Cell>?
   claim if result is none { self == old self }
   claim @older() == (old self).older()
 
-  // The row begins exactly where the last one stopped, and only blanks lie between it and the rest.
-  claim if result is some(row) {
-    spec taken = before.size - @newer().size
-    row.size <= taken
-      and 0 < taken <= before.size
-      and row == before[..row.size]
-      and @newer() == before[taken..]
-      and every i in row.size..taken { is_blank(before[i]) }
-  }
-
   claim if result is some(row) { width_of(row) <= width and @rows_used == old @rows_used + 1 }
 
-  // It breaks where the text would if it had never been paused.
+  // The row begins exactly where the last one stopped, and is what it would have been without a
+  // pause.
   claim if result is some(row) {
     spec first = first_row(before, width)
-    row == before[..first.end] and @newer() == before[first.next..]
+    row == cells_of(first, before) and @newer() == before[first.next..]
   }
 
   if @newer().is_empty() or @rows_used >= page_rows { return none }
   row = first_row(@newer(), width)
-  shown = copy @newer()[..row.end]
+  shown = row.cells(@newer())
   @newer_text.skip(row.next)
   @rows_used += 1
   shown

@@ -6,13 +6,13 @@ import ./cells { Cell }
 
 // A row shows the cells before `end`. The next begins at `next`, past the spaces or the line break
 // between them.
-pub data Row { end: Size, next: Size }
+pub data Break { end: Size, next: Size }
 
 pub spec fn width_of(cells: [Cell]) -> Int { cells.sum(cell => unicode.char_width(cell.char)) }
 pub spec fn is_blank(cell: Cell) -> Bool { cell.char == ' ' or cell.char == '\n' }
 pub spec fn ink_of(cells: [Cell]) -> [Cell] { cells.filter(cell => not is_blank(cell)) }
 
-// The rows of a text, if it's never paused. All that's drawn is claimed to be some of these.
+// The rows of a text whose lines are each wrapped by themselves, as a prompt's are.
 pub spec fn rows_of(cells: [Cell], width: Width) -> [[Cell]] {
   decreases cells.size
 
@@ -66,7 +66,7 @@ pub proof fn joined_texts_keep_their_rows(lines: [Cell], after: [Cell], width: W
 }
 
 // Breaks at the last space that fits. A word is only split if it's wider than a whole row.
-pub fn first_row(cells: [Cell], width: Width) -> Row {
+pub fn first_row(cells: [Cell], width: Width) -> Break {
   require not cells.is_empty()
 
   claim result.end <= result.next and 0 < result.next <= cells.size
@@ -93,31 +93,46 @@ pub fn first_row(cells: [Cell], width: Width) -> Row {
   claim never panics
   claim terminates
 
-  fit = count_fitting(cells, width)
-  if fit == cells.size { return Row { end: fit, next: fit } }
-  if cells[fit].char == '\n' { return Row { end: fit, next: fit + 1 } }
+  (fit, _) = count_fitting(cells, width)
+  if fit == cells.size { return Break { end: fit, next: fit } }
+  if cells[fit].char == '\n' { return Break { end: fit, next: fit + 1 } }
 
   space = cells[..fit + 1].find_last_where(cell => cell.char == ' ')
-    else return Row { end: fit, next: fit }
-  Row { end: start_of_spaces(cells, space), next: end_of_break(cells, space) }
+    else return Break { end: fit, next: fit }
+  Break { end: start_of_spaces(cells, space), next: end_of_break(cells, space) }
 }
 
-// Counts the cells of the first line that fit.
-fn count_fitting(cells: [Cell], width: Width) -> Size {
-  claim result <= cells.size
-  claim every end in 0..=result { width_of(cells[..end]) <= width }
-  claim every i in 0..result { cells[i].char != '\n' }
-  claim result == cells.size or cells[result].char == '\n' or width_of(cells[..result + 1]) > width
+// Counts the cells of the first line that fit, and the columns that they take.
+pub fn count_fitting(cells: [Cell], width: Size) -> (Size, Size) {
+  spec count = result.0
+
+  claim count <= cells.size and result.1 == width_of(cells[..count])
+  claim every end in 0..=count { width_of(cells[..end]) <= width }
+  claim every i in 0..count { cells[i].char != '\n' }
+  claim count == cells.size or cells[count].char == '\n' or width_of(cells[..count + 1]) > width
 
   var used = 0
   for at, cell in cells {
     invariant used == width_of(cells[..at]) and 0 <= used <= width
 
-    used += unicode.char_width(cell.char)
-    if cell.char == '\n' or used > width { return at }
+    wanted = used + unicode.char_width(cell.char)
+    if cell.char == '\n' or wanted > width { return (at, used) }
+    used = wanted
   }
 
-  cells.size
+  (cells.size, used)
+}
+
+pub fn end_of_line(cells: [Cell]) -> Size {
+  cells.find_where(cell => cell.char == '\n') else cells.size
+}
+
+pub fn end_of_spaces(cells: [Cell], start: Size) -> Size {
+  require start <= cells.size
+
+  var at = start
+  while at < cells.size and cells[at].char == ' ' { at += 1 }
+  at
 }
 
 fn start_of_spaces(cells: [Cell], space: Size) -> Size {
@@ -132,8 +147,7 @@ fn start_of_spaces(cells: [Cell], space: Size) -> Size {
 fn end_of_break(cells: [Cell], space: Size) -> Size {
   require space < cells.size
 
-  var at = space
-  while at < cells.size and cells[at].char == ' ' { at += 1 }
+  at = end_of_spaces(cells, space)
   if at < cells.size and cells[at].char == '\n' { at + 1 } else { at }
 }
 

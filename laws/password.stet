@@ -33,7 +33,8 @@ fn after_typing(start: Session, keys: [u8]) -> Session {
   session
 }
 
-// The rest are about a password that's half typed. Together they cover every call that edits.
+// The rest are about a password that's half typed. Together they cover every call that edits, since
+// `write` and `interrupt` are claimed to be `write_as` and `interrupt_as`.
 pub fn typing_shows_no_secret(
   take one: Session,
   take other: Session,
@@ -78,28 +79,30 @@ pub fn enter_shows_no_secret(take one: Session, take other: Session, byte: u8) -
 pub fn write_shows_no_secret(
   take one: Session,
   take other: Session,
+  layout: Layout,
   text: [u8],
 ) -> ProofOnly<Bool> {
   proved require one.differs_only_in_secret(other)
   claim result
 
   if not one.has_room_of(other) { return proof_only(false) }
-  one.write(text)
-  other.write(text)
+  one.write_as(layout, text)
+  other.write_as(layout, text)
   proof_only(one.differs_only_in_secret(other))
 }
 
 pub fn interrupt_shows_no_secret(
   take one: Session,
   take other: Session,
+  layout: Layout,
   text: [u8],
 ) -> ProofOnly<Bool> {
   proved require one.differs_only_in_secret(other)
   claim result
 
   if not one.has_room_of(other) { return proof_only(false) }
-  one.interrupt(text)
-  other.interrupt(text)
+  one.interrupt_as(layout, text)
+  other.interrupt_as(layout, text)
   proof_only(one.differs_only_in_secret(other))
 }
 

@@ -7,6 +7,7 @@ part of telnet
 // of the answer then comes first, and all the older text is still there behind it.
 pub fn an_answer_never_waits_behind_older_text(
   take session: Session,
+  layout: Layout,
   text: [u8],
 ) -> ProofOnly<Bool> {
   require session.decoder.state == :typing, not session.has_line_for_pager()
@@ -14,11 +15,10 @@ pub fn an_answer_never_waits_behind_older_text(
 
   spec older = session.pager.held()
   spec echoed = session.outbox + if session.client().is_input_hidden { "\r\n" } else { "" }
-  message = parse(text)
-  spec answer = with_line_end(message)
+  answer = read_message(text, layout)
   inputs = session.receive("\r")
   room = session.page_rows()
-  session.write(text)
+  session.write_as(layout, text)
   proof_only(
     inputs.size == 1
       and session.outbox == echoed + page_of(answer, session.client(), room)

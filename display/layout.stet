@@ -1,0 +1,73 @@
+// Lays a message out in rows. Its layout is marked on each of its cells as it's read, so text keeps
+// that wherever it's paused, and whatever is put before or after it.
+
+import ../protocol/negotiation { Width }
+import ./cells { Cell, parse }
+import ./fixed
+import ./row { Row, cells_of }
+import ./wrap { is_blank, is_whole_lines, width_of }
+
+// How a message is fitted to the window.
+pub type Layout =
+  // Each line is wrapped by itself.
+  | as_written
+  // Each line is one row. One that's too wide is cut off, and ends in `>`.
+  | fixed
+
+// Reads a message, and marks it with its layout.
+pub fn read_message(text: [u8], layout: Layout) -> List<Cell> {
+  claim is_whole_lines(result)
+  claim if layout == :as_written { result == with_line_end(parse(text)) }
+
+  var lines = parse(text)
+  last = lines.last() else return []
+  if last.char != '\n' { lines.push(Cell { ..last, char: '\n' }) }
+
+  match layout {
+    :as_written => lines
+    :fixed => fixed.mark(lines)
+  }
+}
+
+spec fn with_line_end(text: [Cell]) -> [Cell] {
+  last = text.last() else return []
+  if last.char == '\n' { text } else { text + [Cell { ..last, char: '\n' }] }
+}
+
+pub fn first_row(cells: [Cell], width: Width) -> Row {
+  require not cells.is_empty()
+
+  claim result.end <= result.next and 0 < result.next <= cells.size
+  claim width_of(cells_of(result, cells)) <= width
+  claim every i in 0..result.end { cells[i].char != '\n' }
+
+  // Nothing that could be seen is skipped, unless a fixed line is cut off.
+  claim if result.ending == :whole {
+    every i in result.end..result.next { is_blank(cells[i]) }
+  } else {
+    cells[0].place == :fixed
+  }
+
+  claim never panics
+  claim terminates
+
+  match cells[0].place {
+    :as_written => {
+      row = wrap.first_row(cells, width)
+      Row { end: row.end, next: row.next }
+    }
+    :fixed => fixed.first_row(cells, width)
+  }
+}
+
+// The rows of some messages, if they're never paused. All that's drawn of a message is claimed to
+// be some of these.
+pub spec fn rows_of(cells: [Cell], width: Width) -> [[Cell]] {
+  decreases cells.size
+
+  claim result.is_empty() == cells.is_empty()
+
+  if cells.is_empty() { return [] }
+  row = first_row(cells, width)
+  [cells_of(row, cells)] + rows_of(cells[row.next..], width)
+}

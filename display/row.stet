@@ -1,0 +1,37 @@
+// A row of a message, in any layout.
+
+import ./cells { Cell }
+import ./style { Style }
+
+// It shows the cells before `end`, and then its ending. The next row begins at `next`.
+pub data Row { end: Size, ending: Ending = :whole, next: Size }
+
+// A gap is left where a wide character would have taken the last two columns.
+pub type Ending = whole | cut | cut_after_gap
+
+const space = Cell { char: ' ', style: Style {} }
+const cut_mark = Cell { char: '>', style: Style {} }
+
+// What the row shows, if it's the first of this text.
+pub spec fn cells_of(row: Row, text: [Cell]) -> [Cell] {
+  require row.end <= text.size
+
+  ending: [Cell] = match row.ending {
+    :whole => []
+    :cut => [cut_mark]
+    :cut_after_gap => [space, cut_mark]
+  }
+
+  text[..row.end] + ending
+}
+
+pub fn Row.cells(self, text: [Cell]) -> List<Cell> {
+  require @end <= text.size
+
+  claim result == cells_of(self, text)
+
+  var cells = copy text[..@end]
+  if @ending == :cut_after_gap { cells.push(space) }
+  if @ending != :whole { cells.push(cut_mark) }
+  cells
+}
