@@ -7,8 +7,9 @@ must not panic
 part laws/commands, laws/negotiation, laws/password, laws/pause
 
 import ./display/cells { Cell, draw, drawing_of, parse }
+import ./display/fixed { room_needed }
 import ./display/layout { Layout, first_row, read_message, rows_of }
-import ./display/page { page_of, rest_of, row_count_of, whole_of }
+import ./display/page { Room, can_begin, page_of, rest_of, row_count_of, whole_of, whole_page }
 import ./display/pager { Pager }
 import ./display/wrap
 import ./protocol/line_editor { Input, LineEditor }
@@ -122,13 +123,15 @@ export fn Session.write_as(edit self, layout: Layout, text: [u8]) {
   spec added = read_message(text, layout)
 
   spec used = before.rows_used_after(before.input_rows())
-  spec room = before.page_rows() - used
-  spec waits = not before.pager.newer().is_empty() or (before.is_paused() and room <= 0)
+  spec room = before.room_after(used)
+  spec waits =
+    not before.pager.newer().is_empty() or (before.is_paused() and not can_begin(added, room))
 
   // Text that was paused before the player's command stays put, behind this.
   claim @pager.older() == before.pager.older()
 
-  // It waits behind any other paused text, and during a pause it waits if the page is full.
+  // It waits behind any other paused text, and during a pause it waits if the page has no room for
+  // it.
   claim if waits or added.is_empty() {
     self == Session { ..before, pager: @pager }
       and @pager.newer() == before.pager.newer() + added
@@ -149,7 +152,7 @@ export fn Session.write_as(edit self, layout: Layout, text: [u8]) {
   message = read_message(text, layout)
   if message.is_empty() { return }
 
-  if not @pager.newer().is_empty() or (@is_paused() and @is_page_full()) {
+  if not @pager.newer().is_empty() or (@is_paused() and not @has_room_for(message[0])) {
     @pager.add(message)
   } else {
     @leave_prompt()
@@ -342,10 +345,10 @@ fn Session.receive_byte(edit self, byte: u8) -> Input? {
   // Only a blank line turns the page. Later messages then wait behind all that's left.
   claim if is_enter and before.is_paused() and is_blank(entered) {
     result is none
-      and @outbox == echoed + page_of(text, @client(), @page_rows())
-      and @pager.newer() == rest_of(text, @client().width, @page_rows())
+      and @outbox == echoed + page_of(text, @client(), whole_page(@page_rows()))
+      and @pager.newer() == rest_of(text, @client().width, whole_page(@page_rows()))
       and @pager.older().is_empty()
-      and @pager.rows_used == row_count_of(text, @client().width, @page_rows())
+      and @pager.rows_used == row_count_of(text, @client().width, whole_page(@page_rows()))
   }
 
   // Any other line reaches the game. It begins a screenful, and sets all the paused text aside.
@@ -429,9 +432,9 @@ fn Session.cursor_after_typing(self) -> Cursor {
   if are_rows_unsent { @cursor } else { :after_typing }
 }
 
-// Draws the pager's newer text until the page is full.
+// Draws the pager's newer text until the page has no room for what comes next.
 fn Session.fill_page(edit self) {
-  spec room = (old self).page_rows() - old @pager.rows_used
+  spec room = (old self).room_after(old @pager.rows_used)
   spec text = (old @pager).newer()
   spec width = (old self).client().width
   spec all_sent = old @outbox + page_of(text, (old self).client(), room)
@@ -443,7 +446,7 @@ fn Session.fill_page(edit self) {
   client = @client()
   page_rows = @page_rows()
   loop {
-    spec room_left = page_rows - @pager.rows_used
+    spec room_left = Room { left: page_rows - @pager.rows_used, page_rows }
 
     invariant @outbox + page_of(@pager.newer(), client, room_left) == all_sent
     invariant @pager.rows_used + row_count_of(@pager.newer(), width, room_left) == all_rows
@@ -465,7 +468,10 @@ fn Session.page_rows(self) -> Height {
 }
 
 // The prompt and the player's typing count, since the next row would leave them on the screen.
-fn Session.is_page_full(self) -> Bool { @pager.rows_used + @input_rows() >= @page_rows() }
+fn Session.has_room_for(self, first: Cell) -> Bool {
+  page_rows = @page_rows()
+  @pager.rows_used + @input_rows() + room_needed(first, page_rows) <= page_rows
+}
 
 fn Session.draw_row(edit self, row: [Cell]) {
   claim @outbox == old @outbox + drawing_of(row, @client().colors) + "\r\n"
@@ -525,6 +531,10 @@ spec fn Session.has_input_of(self, before: Session) -> Bool {
 
 spec fn Session.rows_used_after(self, more_rows: Int) -> Int {
   min(@pager.rows_used + more_rows, max_window_size)
+}
+
+spec fn Session.room_after(self, rows_used: Int) -> Room {
+  Room { left: @page_rows() - rows_used, page_rows: @page_rows() }
 }
 
 // What's sent to get past a prompt of so many rows.

@@ -472,6 +472,50 @@ test "a fixed interruption is sent whole, and counts toward the screenful" {
   expect session.shown() == "{"x ".repeat(11)}x>|".repeat(4) + more
 }
 
+test "a fixed message that fits on a page heads the next one, rather than be split" {
+  var session = playing(40, 5)
+  session.write("L1\nL2")
+  session.write_as(:fixed, numbered("M", 3))
+  session.write("End")
+  expect session.shown() == "L1|L2|{more}"
+  expect session.receive("\r\n") == [] and session.shown() == "M1|M2|M3|End|> $"
+}
+
+test "a fixed message that's taller than a page is paged like other text" {
+  var session = playing(40, 5)
+  session.write("L1\nL2")
+  session.write_as(:fixed, numbered("M", each(5, 65_535, 65_539)))
+  session.write("End")
+  expect session.shown() == "L1|L2|M1|M2|{more}"
+}
+
+test "a fixed message is measured against the page as it is when its turn comes" {
+  var session = playing(40, 5)
+  session.write(numbered("L", 6))
+  session.write_as(:fixed, numbered("M", 5))
+  _ = session.flush()
+  _ = session.receive(window_size(40, 6))
+  expect session.receive("\r\n") == [] and session.shown() == "L5|L6|{more}"
+  _ = session.receive(window_size(40, 4))
+  expect session.receive("\r\n") == [] and session.shown() == "M1|M2|M3|{more}"
+}
+
+test "two fixed messages are kept whole, but not together" {
+  var session = playing(40, 5)
+  for letter in ["A", "B", "C"] { session.write_as(:fixed, numbered(letter, 2)) }
+  expect session.shown() == "A1|A2|B1|B2|{more}"
+}
+
+test "a fixed answer that has to wait sends nothing, and then heads the next page" {
+  var session = reading_scroll()
+  expect session.receive("map\r\n") == [:command("map")]
+  session.write("Here:")
+  expect session.shown() == "Here:|{more}"
+  session.write_as(:fixed, numbered("M", 3))
+  expect session.shown() == ""
+  expect session.receive("\r\n") == [] and session.shown() == "M1|M2|M3|L5|{more}"
+}
+
 // A player's screen, which knows only what it's sent. The story is in digits, which nothing else
 // is.
 type Viewer { width: u8, height: u8, story: Text = "" }

@@ -8,7 +8,13 @@ import ./style { Style }
 pub data Cell { char: Char, style: Style, place: Place = :as_written }
 
 // How a row that begins at a cell is laid out.
-pub type Place = as_written | fixed
+pub type Place =
+  | as_written
+  // The first cell of a fixed message that a window could hold.
+  | fixed_start(LineCount)
+  | fixed
+
+pub type LineCount = u16 where it >= 1
 
 const escape: Char = '\u{1b}'
 const bell: Char = '\u{7}'

@@ -11,7 +11,8 @@ import ./wrap { is_blank, is_whole_lines, width_of }
 pub type Layout =
   // Each line is wrapped by itself.
   | as_written
-  // Each line is one row. One that's too wide is cut off, and ends in `>`.
+  // Each line is one row. One that's too wide is cut off, and ends in `>`. A message that fits on
+  // a page is never split by a pause.
   | fixed
 
 // Reads a message, and marks it with its layout.
@@ -45,7 +46,7 @@ pub fn first_row(cells: [Cell], width: Width) -> Row {
   claim if result.ending == :whole {
     every i in result.end..result.next { is_blank(cells[i]) }
   } else {
-    cells[0].place == :fixed
+    cells[0].place is :fixed_start(_) | :fixed
   }
 
   claim never panics
@@ -56,7 +57,7 @@ pub fn first_row(cells: [Cell], width: Width) -> Row {
       row = wrap.first_row(cells, width)
       Row { end: row.end, next: row.next }
     }
-    :fixed => fixed.first_row(cells, width)
+    :fixed_start(_) | :fixed => fixed.first_row(cells, width)
   }
 }
 

@@ -1,10 +1,22 @@
 // The words in which a session's claims say what it sends, and what it keeps for later.
 
-import ../protocol/negotiation { Client, Width }
+import ../protocol/negotiation { Client, Height, Width }
 import ../protocol/terminal { Colors }
 import ./cells { Cell, drawing_of }
+import ./fixed { room_needed }
 import ./layout { first_row, rows_of }
 import ./row { cells_of }
+
+// There's room for `left` more rows, on a page that has `page_rows` in all.
+pub spec data Room { left: Int, page_rows: Height }
+
+pub spec fn whole_page(page_rows: Height) -> Room { Room { left: page_rows, page_rows } }
+spec fn after_row(room: Room) -> Room { Room { ..room, left: room.left - 1 } }
+
+// Whether the text has a first row, and it can be shown now.
+pub spec fn can_begin(text: [Cell], room: Room) -> Bool {
+  not text.is_empty() and room.left >= room_needed(text[0], room.page_rows)
+}
 
 pub spec fn lines_of(rows: [[Cell]], colors: Colors) -> [u8] {
   rows.flat_map(row => drawing_of(row, colors) + "\r\n")
@@ -16,44 +28,77 @@ pub spec fn whole_of(text: [Cell], client: Client) -> [u8] {
 }
 
 // What's sent for a text when there's room for only so many rows.
-pub spec fn page_of(text: [Cell], client: Client, room: Int) -> [u8] {
-  if room <= 0 or text.is_empty() { return [] }
+pub spec fn page_of(text: [Cell], client: Client, room: Room) -> [u8] {
+  decreases text.size
+
+  if not can_begin(text, room) { return [] }
   row = first_row(text, client.width)
   drawing_of(cells_of(row, text), client.colors)
     + "\r\n"
-    + page_of(text[row.next..], client, room - 1)
+    + page_of(text[row.next..], client, after_row(room))
 }
 
 // What's left of the text after that page.
-pub spec fn rest_of(text: [Cell], width: Width, room: Int) -> [Cell] {
+pub spec fn rest_of(text: [Cell], width: Width, room: Room) -> [Cell] {
+  decreases text.size
+
   claim result.size <= text.size and result == text[text.size - result.size..]
-  claim if room > 0 and not text.is_empty() { result.size < text.size }
+  claim if can_begin(text, room) { result.size < text.size }
 
-  if room <= 0 or text.is_empty() { return text }
-  rest_of(text[first_row(text, width).next..], width, room - 1)
+  if not can_begin(text, room) { return text }
+  rest_of(text[first_row(text, width).next..], width, after_row(room))
 }
 
-pub spec fn row_count_of(text: [Cell], width: Width, room: Int) -> Int {
-  min(max(room, 0), rows_of(text, width).size)
+// How many rows that page has.
+pub spec fn row_count_of(text: [Cell], width: Width, room: Room) -> Int {
+  decreases text.size
+
+  claim 0 <= result <= min(max(room.left, 0), rows_of(text, width).size)
+
+  if not can_begin(text, room) { return 0 }
+  1 + row_count_of(text[first_row(text, width).next..], width, after_row(room))
 }
 
-// A page is the text's first rows, as many as there's room for, and the rest has all the others.
-pub proof fn a_page_is_the_first_rows(text: [Cell], client: Client, room: Int) {
+// A page is the text's first rows, and the rest has all the others.
+pub proof fn a_page_is_the_first_rows(text: [Cell], client: Client, room: Room) {
+  decreases text.size
+
   spec rows = rows_of(text, client.width)
   spec count = row_count_of(text, client.width, room)
 
   claim page_of(text, client, room) == lines_of(rows[..count], client.colors)
   claim rows_of(rest_of(text, client.width, room), client.width) == rows[count..]
 
-  if room > 0 and not text.is_empty() {
+  if can_begin(text, room) {
     rest = text[first_row(text, client.width).next..]
-    a_page_is_the_first_rows(rest, client, room - 1)
+    a_page_is_the_first_rows(rest, client, after_row(room))
     prove rows[..count] == [rows[0]] + rows_of(rest, client.width)[..count - 1]
   }
 }
 
+// A page has as many rows as there's room for, unless what comes next is a fixed message that
+// wouldn't have fitted, and will fit on the next.
+pub proof fn only_a_fixed_message_ends_a_page_early(text: [Cell], width: Width, room: Room) {
+  decreases text.size
+
+  spec count = row_count_of(text, width, room)
+  spec rest = rest_of(text, width, room)
+
+  claim count == min(max(room.left, 0), rows_of(text, width).size)
+    or (rest.first()?.place is some(:fixed_start(lines))
+      and room.left - count < lines <= room.page_rows)
+
+  if can_begin(text, room) {
+    only_a_fixed_message_ends_a_page_early(
+      text[first_row(text, width).next..],
+      width,
+      after_row(room),
+    )
+  }
+}
+
 // Wherever a text is paused, the player is sent the very bytes that they would have been without.
-pub proof fn a_pause_changes_nothing(text: [Cell], client: Client, room: Int) {
+pub proof fn a_pause_changes_nothing(text: [Cell], client: Client, room: Room) {
   claim page_of(text, client, room) + whole_of(rest_of(text, client.width, room), client)
     == whole_of(text, client)
 

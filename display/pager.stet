@@ -4,6 +4,7 @@
 
 import ../protocol/negotiation { Height, Width, max_window_size }
 import ./cells { Cell }
+import ./fixed { room_needed }
 import ./layout { first_row }
 import ./queue { Queue }
 import ./row { cells_of }
@@ -70,11 +71,12 @@ pub fn Pager.bring_back(edit self) {
   swap(edit @newer_text, edit @older_text)
 }
 
-// Takes the newer text's next row, unless there's none or the page is full.
+// Takes the newer text's next row, unless there's none or it has to wait for the next page.
 pub fn Pager.next_row(edit self, width: Width, page_rows: Height) -> List<Cell>? {
   spec before = (old self).newer()
 
-  claim (result is none) == (before.size == 0 or old @rows_used >= page_rows)
+  claim (result is none)
+    == (before.is_empty() or old @rows_used + room_needed(before[0], page_rows) > page_rows)
   claim if result is none { self == old self }
   claim @older() == (old self).older()
 
@@ -83,11 +85,13 @@ pub fn Pager.next_row(edit self, width: Width, page_rows: Height) -> List<Cell>?
   // The row begins exactly where the last one stopped, and is what it would have been without a
   // pause.
   claim if result is some(row) {
-    spec first = first_row(before, width)
-    row == cells_of(first, before) and @newer() == before[first.next..]
+    spec due = first_row(before, width)
+    row == cells_of(due, before) and @newer() == before[due.next..]
   }
 
-  if @newer().is_empty() or @rows_used >= page_rows { return none }
+  first = @newer().first() else return none
+  if @rows_used + room_needed(first, page_rows) > page_rows { return none }
+
   row = first_row(@newer(), width)
   shown = row.cells(@newer())
   @newer_text.skip(row.next)

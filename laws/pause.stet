@@ -17,7 +17,8 @@ pub fn an_answer_never_waits_behind_older_text(
   spec echoed = session.outbox + if session.client().is_input_hidden { "\r\n" } else { "" }
   answer = read_message(text, layout)
   inputs = session.receive("\r")
-  room = session.page_rows()
+  page_rows = session.page_rows()
+  spec room = whole_page(page_rows)
   session.write_as(layout, text)
   proof_only(
     inputs.size == 1
