@@ -516,6 +516,38 @@ test "a fixed answer that has to wait sends nothing, and then heads the next pag
   expect session.receive("\r\n") == [] and session.shown() == "M1|M2|M3|L5|{more}"
 }
 
+test "a list is the same in a message and in an interruption" {
+  var session = playing(24, 24)
+  list = "For sale:\n  - A long sword of\n    folded steel\n  10. Chain mail, one careful owner\nAsk the\nsmith."
+  rows = "For sale:|  - A long sword of|    folded steel|  10. Chain mail, one|      careful owner|Ask the smith.|"
+  session.write_as(:prose, list)
+  expect session.shown() == "{rows}> $"
+  session.interrupt_as(:prose, list)
+  expect session.shown() == "|{rows}> $"
+}
+
+test "an item that's paused partway resumes at its margin, in the window as it is then" {
+  var session = playing(24, 5)
+  session.write_as(:prose, "- " + List.filled_by(20, at => "item{(at + 1).zero_pad(2)}").join(" "))
+  expect session.shown()
+    == "- item01 item02 item03|  item04 item05 item06|  item07 item08 item09|  item10 item11 item12|{more}"
+  expect session.receive("score\r\n") == [:command("score")]
+  session.write("9 hp")
+  expect session.shown() == "9 hp|{more}"
+  _ = session.receive(window_size(30, 5))
+  expect session.receive("\r\n") == []
+  expect session.shown() == "  item13 item14 item15 item16|  item17 item18 item19 item20|> $"
+}
+
+test "paused messages keep their own layouts, and are never joined" {
+  var session = paused()
+  session.write_as(:prose, "a\nb")
+  session.write_as(:prose, "c\nd")
+  session.write("e\nf")
+  expect session.receive("\r\n\r\n\r\n") == []
+  expect session.shown() == "4|5|6|7|8|a b|c d|e|f|> $"
+}
+
 // A player's screen, which knows only what it's sent. The story is in digits, which nothing else
 // is.
 type Viewer { width: u8, height: u8, story: Text = "" }

@@ -10,6 +10,11 @@ pub data Cell { char: Char, style: Style, place: Place = :as_written }
 // How a row that begins at a cell is laid out.
 pub type Place =
   | as_written
+  // The first cell of a paragraph of prose, or of an item.
+  | paragraph_start
+  | item_start
+  // Any later cell, with the paragraph's margin.
+  | in_paragraph(u16)
   // The first cell of a fixed message that a window could hold.
   | fixed_start(LineCount)
   | fixed

@@ -4,6 +4,7 @@
 import ../protocol/negotiation { Width }
 import ./cells { Cell, parse }
 import ./fixed
+import ./prose
 import ./row { Row, cells_of }
 import ./wrap { is_blank, is_whole_lines, width_of }
 
@@ -11,6 +12,8 @@ import ./wrap { is_blank, is_whole_lines, width_of }
 pub type Layout =
   // Each line is wrapped by itself.
   | as_written
+  // Lines are joined into paragraphs, and a list's items are wrapped under their own text.
+  | prose
   // Each line is one row. One that's too wide is cut off, and ends in `>`. A message that fits on
   // a page is never split by a pause.
   | fixed
@@ -26,6 +29,7 @@ pub fn read_message(text: [u8], layout: Layout) -> List<Cell> {
 
   match layout {
     :as_written => lines
+    :prose => prose.join_lines(lines)
     :fixed => fixed.mark(lines)
   }
 }
@@ -38,11 +42,12 @@ spec fn with_line_end(text: [Cell]) -> [Cell] {
 pub fn first_row(cells: [Cell], width: Width) -> Row {
   require not cells.is_empty()
 
-  claim result.end <= result.next and 0 < result.next <= cells.size
+  claim result.start <= result.end <= result.next and 0 < result.next <= cells.size
   claim width_of(cells_of(result, cells)) <= width
   claim every i in 0..result.end { cells[i].char != '\n' }
 
   // Nothing that could be seen is skipped, unless a fixed line is cut off.
+  claim every i in 0..result.start { cells[i].char == ' ' }
   claim if result.ending == :whole {
     every i in result.end..result.next { is_blank(cells[i]) }
   } else {
@@ -57,6 +62,8 @@ pub fn first_row(cells: [Cell], width: Width) -> Row {
       row = wrap.first_row(cells, width)
       Row { end: row.end, next: row.next }
     }
+    :paragraph_start | :item_start => prose.opening_row(cells, width)
+    :in_paragraph(margin) => prose.later_row(cells, width, margin)
     :fixed_start(_) | :fixed => fixed.first_row(cells, width)
   }
 }

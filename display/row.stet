@@ -3,8 +3,9 @@
 import ./cells { Cell }
 import ./style { Style }
 
-// It shows the cells before `end`, and then its ending. The next row begins at `next`.
-pub data Row { end: Size, ending: Ending = :whole, next: Size }
+// It shows `padding` spaces, the cells from `start` to `end`, and then its ending. The next row
+// begins at `next`.
+pub data Row { padding: Size = 0, start: Size = 0, end: Size, ending: Ending = :whole, next: Size }
 
 // A gap is left where a wide character would have taken the last two columns.
 pub type Ending = whole | cut | cut_after_gap
@@ -14,7 +15,7 @@ const cut_mark = Cell { char: '>', style: Style {} }
 
 // What the row shows, if it's the first of this text.
 pub spec fn cells_of(row: Row, text: [Cell]) -> [Cell] {
-  require row.end <= text.size
+  require row.start <= row.end <= text.size
 
   ending: [Cell] = match row.ending {
     :whole => []
@@ -22,15 +23,16 @@ pub spec fn cells_of(row: Row, text: [Cell]) -> [Cell] {
     :cut_after_gap => [space, cut_mark]
   }
 
-  text[..row.end] + ending
+  range_list(0, row.padding).map(_ => space) + text[row.start..row.end] + ending
 }
 
 pub fn Row.cells(self, text: [Cell]) -> List<Cell> {
-  require @end <= text.size
+  require @start <= @end <= text.size
 
   claim result == cells_of(self, text)
 
-  var cells = copy text[..@end]
+  var cells = List.filled(@padding, space)
+  cells.extend(text[@start..@end])
   if @ending == :cut_after_gap { cells.push(space) }
   if @ending != :whole { cells.push(cut_mark) }
   cells

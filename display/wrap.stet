@@ -135,10 +135,10 @@ pub fn end_of_spaces(cells: [Cell], start: Size) -> Size {
   at
 }
 
-fn start_of_spaces(cells: [Cell], space: Size) -> Size {
-  require space < cells.size
+pub fn start_of_spaces(cells: [Cell], end: Size) -> Size {
+  require end <= cells.size
 
-  last = cells[..space].find_last_where(cell => cell.char != ' ') else return 0
+  last = cells[..end].find_last_where(cell => cell.char != ' ') else return 0
   last + 1
 }
 
