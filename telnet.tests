@@ -409,7 +409,7 @@ test "q drops a paused answer, and the older text too" {
 test "only receive and write change paused text" {
   var session = reading_scroll()
   size = session.paused_size()
-  match each(0..8) {
+  match each(0..9) {
     0 => session.interrupt("Ouch!")
     1 => session.set_prompt("? ")
     2 => session.hide_input(each(true, false))
@@ -417,6 +417,7 @@ test "only receive and write change paused text" {
     4 => session.mark_sent(session.output().size)
     5 => _ = session.client()
     6 => _ = session.is_negotiating()
+    7 => session.interrupt_as(each(Layout.all), "Ouch!")
     else => _ = Session.new(100)
   }
 
