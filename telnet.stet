@@ -198,7 +198,14 @@ export fn Session.interrupt_as(edit self, layout: Layout, text: [u8]) {
   var rest: [Cell] = message, row_count = 0
   while not rest.is_empty() {
     row = first_row(rest, width)
-    @draw_row(row.cells(rest))
+
+    // Most rows add nothing to their text, and needn't be copied.
+    if row.padding == 0 and row.ending == :whole {
+      @draw_row(rest[row.start..row.end])
+    } else {
+      @draw_row(row.cells(rest))
+    }
+
     rest = rest[row.next..]
     row_count += 1
   }

@@ -46,7 +46,7 @@ pub fn Pager.size(self) -> Size {
 }
 
 // Adds text after what's held, but ahead of what has been set aside.
-pub fn Pager.add(edit self, text: [Cell]) {
+pub fn Pager.add(edit self, take text: List<Cell>) {
   proved require is_whole_lines(text)
 
   claim @newer() == (old self).newer() + text and @older() == (old self).older()

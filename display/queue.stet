@@ -14,8 +14,13 @@ pub fn Queue.new() -> Queue { Queue {} }
 
 pub fn Queue.text(self) -> [Cell] { @cells[@start..] }
 
-pub fn Queue.add_last(edit self, text: [Cell]) {
+pub fn Queue.add_last(edit self, take text: List<Cell>) {
   claim @text() == (old self).text() + text
+
+  if @text().is_empty() {
+    self = Queue { cells: text }
+    return
+  }
 
   // Waiting until half is spare keeps the cost of moving the rest in proportion.
   if @start > @cells.size / 2 { self = Queue { cells: @text() } }
