@@ -60,6 +60,20 @@ static void check_conversation(void) {
   telnet_drop_Session(&session);
 }
 
+static void check_layouts(void) {
+  telnet_Session session;
+  telnet_Session_new(100, &session);
+  count_inputs(&session, BYTES("\xff\xfa\x1f\0\x18\0\x05\xff\xf0"));
+  telnet_Session_mark_sent(&session, telnet_Session_output(&session).size);
+
+  telnet_Session_interrupt_as(&session, telnet_Layout_prose, BYTES("- A long sword\n  of folded steel"));
+  telnet_Session_write_as(&session, telnet_Layout_fixed, BYTES("[A]--[B]--[C]--[D]--[E]--[F]\n |\n[G]"));
+  EXPECT(sends(&session, BYTES("- A long sword of folded\r\n  steel\r\n" MORE)));
+  EXPECT(count_inputs(&session, BYTES("\r\n")) == 0);
+  EXPECT(sends(&session, BYTES("[A]--[B]--[C]--[D]--[E]>\r\n |\r\n[G]\r\n")));
+  telnet_drop_Session(&session);
+}
+
 static size_t drain(telnet_Session *session, char letter) {
   telnet_Session_show_prompt(session);
   telnet_Bytes output = telnet_Session_output(session);
@@ -70,7 +84,7 @@ static size_t drain(telnet_Session *session, char letter) {
 }
 
 // Pages through one message, which is `piece` over and over. The piece has one z.
-static void check_long_message(const char *piece, size_t size) {
+static void check_long_message(telnet_Layout layout, const char *piece, size_t size) {
   size_t piece_size = strlen(piece), count = size / piece_size;
   uint8_t *text = malloc(size);
   EXPECT(text);
@@ -79,7 +93,7 @@ static void check_long_message(const char *piece, size_t size) {
   telnet_Session session;
   telnet_Session_new(100, &session);
   count_inputs(&session, BYTES("\xff\xfb\x18\xff\xfa\x18\0xterm\xff\xf0"));
-  telnet_Session_write(&session, (telnet_Bytes){text, count * piece_size});
+  telnet_Session_write_as(&session, layout, (telnet_Bytes){text, count * piece_size});
   size_t seen = drain(&session, 'z');
   while (telnet_Session_paused_size(&session) > 0) {
     EXPECT(count_inputs(&session, BYTES("\r\n")) == 0);
@@ -119,6 +133,46 @@ static void check_answers(size_t size) {
   free(text);
 }
 
+// Half of this item is its indent. It would take minutes if each row cost as much as its margin.
+static void check_deep_item(size_t size) {
+  uint8_t *text = malloc(size);
+  EXPECT(text);
+  memset(text, ' ', size / 2);
+  memset(text + size / 2, 'z', size - size / 2);
+  memcpy(text + size / 2 - 2, "- ", 2);
+
+  telnet_Session session;
+  telnet_Session_new(100, &session);
+  telnet_Session_interrupt_as(&session, telnet_Layout_prose, (telnet_Bytes){text, size});
+  EXPECT(drain(&session, 'z') == size - size / 2);
+  telnet_drop_Session(&session);
+  free(text);
+}
+
+// Keeps a very wide map waiting behind the ends of many answers. This would take minutes if its
+// lines were counted whenever its turn came.
+static void check_waiting_map(size_t size) {
+  uint8_t *text = malloc(size);
+  EXPECT(text);
+  memset(text, 'z', size);
+  for (size_t i = 1; i < 4; i++) text[i * (size / 4)] = '\n';
+
+  telnet_Session session;
+  telnet_Session_new(100, &session);
+  count_inputs(&session, BYTES("\xff\xfa\x1f\0\x28\0\x05\xff\xf0"));
+  telnet_Session_write(&session, BYTES("Here:"));
+  telnet_Session_write_as(&session, telnet_Layout_fixed, (telnet_Bytes){text, size});
+  for (size_t i = 0; i < size / 100; i++) {
+    EXPECT(count_inputs(&session, BYTES("look\r\n")) == 1);
+    telnet_Session_write(&session, BYTES("1\n2\n3\n4\n5"));
+    EXPECT(count_inputs(&session, BYTES("\r\n")) == 0 && drain(&session, 'z') == 0);
+  }
+
+  EXPECT(count_inputs(&session, BYTES("\r\n")) == 0 && drain(&session, 'z') == 4 * 39);
+  telnet_drop_Session(&session);
+  free(text);
+}
+
 // Sends random bytes, with a great many of Telnet's commands among them, and says each line back.
 static void check_noise(size_t size) {
   static const uint8_t common[] = {255, 255, 255, 240, 240, 250, 251, 252, 253, 254, 0, 1, 24, 31, 27, '\r'};
@@ -138,6 +192,8 @@ static void check_noise(size_t size) {
 
     telnet_drop_InputList(&inputs);
     telnet_Session_interrupt(&session, (telnet_Bytes){packet, sizeof packet});
+    telnet_Layout layout = sent % 128 ? telnet_Layout_prose : telnet_Layout_fixed;
+    telnet_Session_interrupt_as(&session, layout, (telnet_Bytes){packet, sizeof packet});
     drain(&session, 0);
   }
 
@@ -147,9 +203,18 @@ static void check_noise(size_t size) {
 int main(int argc, char **argv) {
   size_t size = argc > 1 ? strtoul(argv[1], NULL, 10) : 4000000;
   check_conversation();
-  check_long_message("a \033[38;2;255;135;0mmaze\033[0m of twisty passages ", size);
-  check_long_message("z", size);
-  check_long_message("z\n", size);
+  check_layouts();
+  for (int is_prose = 0; is_prose < 2; is_prose++) {
+    telnet_Layout layout = is_prose ? telnet_Layout_prose : telnet_Layout_as_written;
+    check_long_message(layout, "a \033[38;2;255;135;0mmaze\033[0m of twisty passages ", size);
+    check_long_message(layout, "z", size);
+    check_long_message(layout, "z\n", size);
+  }
+
+  check_long_message(telnet_Layout_prose, "- z\n\n", size);
+  check_long_message(telnet_Layout_fixed, "z\n", size);
+  check_deep_item(size);
+  check_waiting_map(size);
   check_answers(size);
   check_noise(size);
   puts("check: passed");

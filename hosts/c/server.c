@@ -32,11 +32,21 @@ enum {
 #define MOSS "\033[38;5;71m"
 #define RESET "\033[0m"
 
+// This is prose, so the empty line keeps the title apart from the text.
 static const char room[] =
     BOLD CYAN "The Lantern Room\n" RESET
-    "A ring of " AMBER "amber lanterns" RESET " sways from the rafters, though there is no wind. " MOSS
-    "Moss has crept in under the door and climbed halfway up the far wall" RESET ", where a keeper's " BOLD
-    "log" RESET " lies open on a desk.";
+    "\n"
+    "A ring of " AMBER "amber lanterns" RESET " sways from the rafters, though there\n"
+    "is no wind. " MOSS "Moss has crept in under the door and climbed halfway\n"
+    "up the far wall" RESET ". On a desk lie:\n"
+    "  - A keeper's " BOLD "log" RESET ", open at the last night that anyone\n"
+    "    trimmed the wicks\n"
+    "  - A " BOLD "map" RESET " of the island";
+
+static const char map[] =
+    "[Jetty]--[Path]--[Stairs]--" AMBER "[Lantern Room]\n" RESET
+    "            |\n"
+    "         [Cellar]";
 
 typedef enum { ABSENT, CONNECTING, NAMING, SIGNING_IN, PLAYING, LEAVING } Stage;
 
@@ -61,6 +71,11 @@ static telnet_Bytes bytes(const char *text) { return (telnet_Bytes){(const uint8
 // ---- The game ----
 
 static void tell(Player *player, const char *text) { telnet_Session_write(&player->session, bytes(text)); }
+
+static void show(Player *player, telnet_Layout layout, const char *text) {
+  telnet_Session_write_as(&player->session, layout, bytes(text));
+}
+
 static void prompt(Player *player, const char *text) { telnet_Session_set_prompt(&player->session, bytes(text)); }
 
 static void tell_others(const Player *actor, const char *action, const char *words) {
@@ -82,7 +97,9 @@ static void read_log(Player *player) {
 
 static void play(Player *player, const char *line) {
   if (strcmp(line, "look") == 0) {
-    tell(player, room);
+    show(player, telnet_Layout_prose, room);
+  } else if (strcmp(line, "map") == 0) {
+    show(player, telnet_Layout_fixed, map);
   } else if (strcmp(line, "read") == 0) {
     read_log(player);
   } else if (strncmp(line, "say ", 4) == 0) {
@@ -93,7 +110,7 @@ static void play(Player *player, const char *line) {
     telnet_Session_interrupt(&player->session, bytes("Goodbye."));
     player->stage = LEAVING;
   } else if (line[0]) {
-    tell(player, "Try look, read, say WORDS or quit.");
+    tell(player, "Try look, map, read, say WORDS or quit.");
   }
 }
 
@@ -106,7 +123,7 @@ static void handle_line(Player *player, const char *line) {
   } else if (player->stage == SIGNING_IN) {
     telnet_Session_hide_input(&player->session, false);
     prompt(player, BOLD "> ");
-    tell(player, room);
+    show(player, telnet_Layout_prose, room);
     tell_others(player, "arrives.", "");
     player->stage = PLAYING;
   } else if (player->stage == PLAYING) {

@@ -84,6 +84,30 @@ class ServerTest(unittest.TestCase):
             self.assertEqual(player.commands, list(player.answers))
         self.assertEqual(len(words), 1)
 
+    def test_the_room_is_prose_and_the_map_is_fixed(self):
+        player = self.join("Ann", 36, 24, b"dumb")
+        self.assertEqual(
+            rows(player.enter("look")),
+            [
+                "The Lantern Room",
+                "",
+                "A ring of amber lanterns sways from",
+                "the rafters, though there is no",
+                "wind. Moss has crept in under the",
+                "door and climbed halfway up the far",
+                "wall. On a desk lie:",
+                "  - A keeper's log, open at the last",
+                "    night that anyone trimmed the",
+                "    wicks",
+                "  - A map of the island",
+                "> ",
+            ],
+        )
+        self.assertEqual(
+            rows(player.enter("map")),
+            ["[Jetty]--[Path]--[Stairs]--[Lantern>", "            |", "         [Cellar]", "> "],
+        )
+
     def test_a_reader_loses_nothing_while_another_player_talks(self):
         ann = self.join("Ann", 200, 200, b"dumb")
         whole_log = " ".join(rows(ann.enter("read"))).split()
