@@ -196,7 +196,11 @@ export fn Session.interrupt_as(edit self, layout: Layout, text: [u8]) {
   @leave_prompt()
   width = @client().width
   var rest: [Cell] = message, row_count = 0
+  spec all_sent = @outbox + whole_of(message, @client())
   while not rest.is_empty() {
+    invariant @outbox + whole_of(rest, @client()) == all_sent
+    invariant row_count + rows_of(rest, width).size == rows_of(message, width).size
+
     row = first_row(rest, width)
 
     // Most rows add nothing to their text, and needn't be copied.

@@ -2,8 +2,8 @@
 
 import ../protocol/negotiation { Height, Width }
 import ./cells { Cell, LineCount }
-import ./row { Row }
-import ./wrap { count_fitting, end_of_line, end_of_spaces }
+import ./row { Row, cells_of }
+import ./wrap { count_fitting, end_of_line, end_of_spaces, width_of }
 
 // Marks whole lines as one fixed message.
 pub fn mark(take lines: List<Cell>) -> List<Cell> {
@@ -23,6 +23,29 @@ pub fn room_needed(first: Cell, page_rows: Height) -> Height {
 
 pub fn first_row(cells: [Cell], width: Width) -> Row {
   require not cells.is_empty()
+
+  spec whole = cells[..end_of_line(cells)]
+
+  // The row begins as its line does, at the left edge, and the next row is the next line.
+  claim result.padding == 0 and result.start == 0 and result.end <= whole.size
+  claim result.next == min(whole.size + 1, cells.size)
+
+  // Either nothing is lost but spaces that don't fit, or there's a `>` in the last column, after
+  // all that fits before it.
+  claim if result.ending == :whole {
+    width_of(whole[..result.end]) <= width
+      and (result.end == whole.size or width_of(whole[..result.end + 1]) > width)
+      and every i in result.end..whole.size { whole[i].char == ' ' }
+  } else {
+    width_of(cells_of(result, cells)) == width
+      and result.end < whole.size
+      and width_of(whole[..result.end + 1]) >= width
+  }
+
+  // A line is only cut off if more than spaces overflows.
+  claim if result.ending != :whole {
+    any i in 0..whole.size { whole[i].char != ' ' and width_of(whole[..i + 1]) > width }
+  }
 
   line = cells[..end_of_line(cells)]
   next = min(line.size + 1, cells.size)

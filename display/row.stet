@@ -2,13 +2,18 @@
 
 import ./cells { Cell }
 import ./style { Style }
+import ./wrap { width_of }
 
 // It shows `padding` spaces, the cells from `start` to `end`, and then its ending. The next row
 // begins at `next`.
 pub data Row { padding: Size = 0, start: Size = 0, end: Size, ending: Ending = :whole, next: Size }
 
 // A gap is left where a wide character would have taken the last two columns.
-pub type Ending = whole | cut | cut_after_gap
+pub table Ending | columns: Int {
+  whole          | 0
+  cut            | 1
+  cut_after_gap  | 2
+}
 
 const space = Cell { char: ' ', style: Style {} }
 const cut_mark = Cell { char: '>', style: Style {} }
@@ -16,6 +21,8 @@ const cut_mark = Cell { char: '>', style: Style {} }
 // What the row shows, if it's the first of this text.
 pub spec fn cells_of(row: Row, text: [Cell]) -> [Cell] {
   require row.start <= row.end <= text.size
+
+  claim width_of(result) == row.padding + width_of(text[row.start..row.end]) + row.ending.columns
 
   ending: [Cell] = match row.ending {
     :whole => []

@@ -124,11 +124,17 @@ pub fn count_fitting(cells: [Cell], width: Size) -> (Size, Size) {
 }
 
 pub fn end_of_line(cells: [Cell]) -> Size {
+  claim result <= cells.size and (result == cells.size or cells[result].char == '\n')
+  claim every i in 0..result { cells[i].char != '\n' }
+
   cells.find_where(cell => cell.char == '\n') else cells.size
 }
 
 pub fn end_of_spaces(cells: [Cell], start: Size) -> Size {
   require start <= cells.size
+
+  claim start <= result <= cells.size and (result == cells.size or cells[result].char != ' ')
+  claim every i in start..result { cells[i].char == ' ' }
 
   var at = start
   while at < cells.size and cells[at].char == ' ' { at += 1 }
