@@ -9,7 +9,7 @@ part laws/commands, laws/negotiation, laws/password, laws/pause
 import ./display/cells { Cell, draw, drawing_of, parse }
 import ./display/fixed { room_needed }
 import ./display/layout { Layout, first_row, read_message, rows_of }
-import ./display/page { Room, can_begin, page_of, rest_of, row_count_of, whole_of, whole_page }
+import ./display/page { can_begin, page_of, rest_of, room_after, row_count_of, whole_of }
 import ./display/pager { Pager }
 import ./display/wrap
 import ./protocol/line_editor { Input, LineEditor }
@@ -111,7 +111,7 @@ export fn Session.receive(edit self, bytes: [u8]) -> List<Input> {
 // the player enters a blank line, and later messages wait behind it. But from a command until the
 // next blank line, messages go ahead of all the text that was paused before that command.
 export fn Session.write(edit self, text: [u8]) {
-  claim (old self).after_write(:as_written, text) == some(self)
+  claim (old self).after_write(:as_written, text) is some(after) and after == self
   claim terminates
 
   @write_as(:as_written, text)
@@ -123,7 +123,7 @@ export fn Session.write_as(edit self, layout: Layout, text: [u8]) {
   spec added = read_message(text, layout)
 
   spec used = before.rows_used_after(before.input_rows())
-  spec room = before.room_after(used)
+  spec room = room_after(used, before.page_rows())
   spec waits =
     not before.pager.newer().is_empty() or (before.is_paused() and not can_begin(added, room))
 
@@ -164,7 +164,7 @@ export fn Session.write_as(edit self, layout: Layout, text: [u8]) {
 // Shows a message at once, as `write` would, but without pausing and ahead of any paused text. Use
 // it for what the player didn't ask for, such as chat or an attack.
 export fn Session.interrupt(edit self, text: [u8]) {
-  claim (old self).after_interruption(:as_written, text) == some(self)
+  claim (old self).after_interruption(:as_written, text) is some(after) and after == self
   claim terminates
 
   @interrupt_as(:as_written, text)
@@ -356,10 +356,10 @@ fn Session.receive_byte(edit self, byte: u8) -> Input? {
   // Only a blank line turns the page. Later messages then wait behind all that's left.
   claim if is_enter and before.is_paused() and is_blank(entered) {
     result is none
-      and @outbox == echoed + page_of(text, @client(), whole_page(@page_rows()))
-      and @pager.newer() == rest_of(text, @client().width, whole_page(@page_rows()))
+      and @outbox == echoed + page_of(text, @client(), room_after(0, @page_rows()))
+      and @pager.newer() == rest_of(text, @client().width, room_after(0, @page_rows()))
       and @pager.older().is_empty()
-      and @pager.rows_used == row_count_of(text, @client().width, whole_page(@page_rows()))
+      and @pager.rows_used == row_count_of(text, @client().width, room_after(0, @page_rows()))
   }
 
   // Any other line reaches the game. It begins a screenful, and sets all the paused text aside.
@@ -445,7 +445,7 @@ fn Session.cursor_after_typing(self) -> Cursor {
 
 // Draws the pager's newer text until the page has no room for what comes next.
 fn Session.fill_page(edit self) {
-  spec room = (old self).room_after(old @pager.rows_used)
+  spec room = room_after(old @pager.rows_used, (old self).page_rows())
   spec text = (old @pager).newer()
   spec width = (old self).client().width
   spec all_sent = old @outbox + page_of(text, (old self).client(), room)
@@ -457,7 +457,7 @@ fn Session.fill_page(edit self) {
   client = @client()
   page_rows = @page_rows()
   loop {
-    spec room_left = Room { left: page_rows - @pager.rows_used, page_rows }
+    spec room_left = room_after(@pager.rows_used, page_rows)
 
     invariant @outbox + page_of(@pager.newer(), client, room_left) == all_sent
     invariant @pager.rows_used + row_count_of(@pager.newer(), width, room_left) == all_rows
@@ -542,10 +542,6 @@ spec fn Session.has_input_of(self, before: Session) -> Bool {
 
 spec fn Session.rows_used_after(self, more_rows: Int) -> Int {
   min(@pager.rows_used + more_rows, max_window_size)
-}
-
-spec fn Session.room_after(self, rows_used: Int) -> Room {
-  Room { left: @page_rows() - rows_used, page_rows: @page_rows() }
 }
 
 // What's sent to get past a prompt of so many rows.

@@ -21,6 +21,12 @@ pub type Place =
 
 pub type LineCount = u16 where it >= 1
 
+pub spec fn is_prose(cell: Cell) -> Bool {
+  cell.place is :paragraph_start | :item_start | :in_paragraph(_)
+}
+
+pub spec fn is_fixed(cell: Cell) -> Bool { cell.place is :fixed_start(_) | :fixed }
+
 const escape: Char = '\u{1b}'
 const bell: Char = '\u{7}'
 const tab_width = 8
@@ -29,6 +35,7 @@ const tab_width = 8
 // than styles are left out, since they could move the cursor or reprogram the terminal.
 pub fn parse(bytes: [u8]) -> List<Cell> {
   claim every cell in result { cell.char == '\n' or not cell.char.is_unsafe_to_print() }
+  claim every cell in result { cell.place == :as_written }
 
   // Plain text is kept as it is.
   spec is_plain = every byte in bytes { byte is ' '..='~' | '\n' }

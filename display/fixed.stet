@@ -1,12 +1,28 @@
 // Fixed text, such as a map. Each line is exactly one row, and is cut off if it's too wide.
 
-import ../protocol/negotiation { Height, Width }
+import ../protocol/negotiation { Height, Width, max_window_size }
 import ./cells { Cell, LineCount }
 import ./row { Row, cells_of }
 import ./wrap { count_fitting, end_of_line, end_of_spaces, width_of }
 
+pub spec fn line_count_of(cells: [Cell]) -> Int { cells.count(cell => cell.char == '\n') }
+
+// Whether these cells are marked as one fixed message.
+pub spec fn is_message(cells: [Cell]) -> Bool {
+  every i, cell in cells {
+    if i == 0 and 1 <= line_count_of(cells) <= max_window_size {
+      cell.place is :fixed_start(count) and count == line_count_of(cells)
+    } else {
+      cell.place == :fixed
+    }
+  }
+}
+
 // Marks whole lines as one fixed message.
 pub fn mark(take lines: List<Cell>) -> List<Cell> {
+  claim is_message(result) and result.size == (old lines).size
+  claim every i, cell in result { cell == Cell { ..(old lines)[i], place: cell.place } }
+
   for edit cell in lines { cell.place = :fixed }
   if LineCount.of(lines.count(cell => cell.char == '\n')) is some(count) {
     lines[0].place = :fixed_start(count)

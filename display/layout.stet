@@ -2,9 +2,9 @@
 // that wherever it's paused, and whatever is put before or after it.
 
 import ../protocol/negotiation { Width }
-import ./cells { Cell, parse }
+import ./cells { Cell, is_fixed, is_prose, parse }
 import ./fixed
-import ./prose
+import ./prose { words_of }
 import ./row { Row, cells_of }
 import ./wrap { is_blank, is_whole_lines, width_of }
 
@@ -20,8 +20,18 @@ pub type Layout =
 
 // Reads a message, and marks it with its layout.
 pub fn read_message(text: [u8], layout: Layout) -> List<Cell> {
-  claim is_whole_lines(result)
-  claim if layout == :as_written { result == with_line_end(parse(text)) }
+  spec written = with_line_end(parse(text))
+
+  claim is_whole_lines(result) and result.is_empty() == written.is_empty()
+
+  // All of it has the layout that was asked for, whatever its text.
+  claim match layout {
+    :as_written => result == written and every cell in result { cell.place == :as_written }
+    :prose => words_of(result) == words_of(written) and every cell in result { is_prose(cell) }
+    :fixed => fixed.is_message(result)
+      and result.size == written.size
+      and every i, cell in result { cell == Cell { ..written[i], place: cell.place } }
+  }
 
   var lines = parse(text)
   last = lines.last() else return []
@@ -51,8 +61,11 @@ pub fn first_row(cells: [Cell], width: Width) -> Row {
   claim if result.ending == :whole {
     every i in result.end..result.next { is_blank(cells[i]) }
   } else {
-    cells[0].place is :fixed_start(_) | :fixed
+    is_fixed(cells[0])
   }
+
+  claim if is_prose(cells[0]) { prose.is_filled(result, cells, width) }
+  claim if is_fixed(cells[0]) { result == fixed.first_row(cells, width) }
 
   claim never panics
   claim terminates

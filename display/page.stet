@@ -10,7 +10,10 @@ import ./row { cells_of }
 // There's room for `left` more rows, on a page that has `page_rows` in all.
 pub spec data Room { left: Int, page_rows: Height }
 
-pub spec fn whole_page(page_rows: Height) -> Room { Room { left: page_rows, page_rows } }
+pub spec fn room_after(rows_used: Int, page_rows: Height) -> Room {
+  Room { left: page_rows - rows_used, page_rows }
+}
+
 spec fn after_row(room: Room) -> Room { Room { ..room, left: room.left - 1 } }
 
 // Whether the text has a first row, and it can be shown now.

@@ -2,17 +2,83 @@
 // window, and each paragraph is then wrapped a row at a time.
 
 import ../protocol/negotiation { Width, max_window_size }
-import ./cells { Cell, Place }
+import ./cells { Cell, Place, is_prose }
 import ./row { Row }
+import ./style { Style }
 import ./wrap { end_of_line, end_of_spaces, is_blank, is_whole_lines, start_of_spaces, width_of }
+
+// The characters of each word in their styles, with a none after the word. It says nothing else
+// about the blanks.
+pub spec fn words_of(cells: [Cell]) -> [(Char, Style)?] {
+  last = cells.last() else return []
+  before = cells[..cells.size - 1]
+  if not is_blank(last) { return words_of(before) + [some((last.char, last.style))] }
+  if ends_between_words(before) { words_of(before) } else { words_of(before) + [none] }
+}
+
+spec fn ends_between_words(cells: [Cell]) -> Bool {
+  cells.is_empty() or is_blank(cells[cells.size - 1])
+}
+
+proof fn words_add_up(before: [Cell], after: [Cell]) {
+  require ends_between_words(before)
+
+  claim words_of(before + after) == words_of(before) + words_of(after)
+
+  if not after.is_empty() { words_add_up(before, after[..after.size - 1]) }
+}
+
+proof fn blanks_add_no_words(before: [Cell], blanks: [Cell]) {
+  require ends_between_words(before), every cell in blanks { is_blank(cell) }
+
+  claim words_of(before + blanks) == words_of(before)
+
+  if not blanks.is_empty() { blanks_add_no_words(before, blanks[..blanks.size - 1]) }
+}
+
+// Texts have the same words if they only differ in their places, or in which blank they have.
+proof fn alike_texts_have_the_same_words(one: [Cell], other: [Cell]) {
+  require one.size == other.size
+  require every i, cell in one {
+    (is_blank(cell) and is_blank(other[i]))
+      or (cell.char == other[i].char and cell.style == other[i].style)
+  }
+
+  claim words_of(one) == words_of(other)
+
+  if not one.is_empty() {
+    alike_texts_have_the_same_words(one[..one.size - 1], other[..one.size - 1])
+  }
+}
+
+// A line has the same words without the blanks at either end of it.
+proof fn trimming_keeps_the_words(line: [Cell], start: Int, end: Int) {
+  require 0 <= start <= end < line.size
+  require every i in 0..start { is_blank(line[i]) }
+  require every i in end..line.size { is_blank(line[i]) }
+
+  claim words_of(line[start..end] + [line[line.size - 1]]) == words_of(line)
+
+  blanks_add_no_words([], line[..start])
+  words_add_up(line[..start], line[start..=end])
+  blanks_add_no_words(line[..=end], line[end + 1..])
+  alike_texts_have_the_same_words(line[start..end] + [line[line.size - 1]], line[start..=end])
+}
 
 // Returns a line for each paragraph, and each empty line.
 pub fn join_lines(lines: [Cell]) -> List<Cell> {
   proved require is_whole_lines(lines)
 
+  claim words_of(result) == words_of(lines)
+  claim is_whole_lines(result) and every cell in result { is_prose(cell) }
+
   var joined = List<Cell>(), rest = lines
   var margin: Size = 0, is_in_paragraph = false
   while not rest.is_empty() {
+    invariant is_whole_lines(rest) and is_whole_lines(joined)
+    invariant words_of(joined) + words_of(rest) == words_of(lines)
+
+    spec before = joined
     end = end_of_line(rest)
     line = rest[..start_of_spaces(rest, end)]
     indent = indent_of(line)
@@ -20,13 +86,19 @@ pub fn join_lines(lines: [Cell]) -> List<Cell> {
     start = joined.size
     if is_in_paragraph and not line.is_empty() and item is none and indent == margin {
       joined[start - 1].char = ' '
+      proof alike_texts_have_the_same_words(before, joined)
+      proof trimming_keeps_the_words(rest[..=end], indent, line.size)
       add_line(edit joined, line[indent..], rest[end], margin)
     } else {
       margin = item else 0
       add_line(edit joined, line, rest[end], margin)
+      spec unmarked = joined
       joined[start].place = if item is none { :paragraph_start } else { :item_start }
+      proof alike_texts_have_the_same_words(unmarked, joined)
+      proof trimming_keeps_the_words(rest[..=end], 0, line.size)
     }
 
+    proof words_add_up(rest[..=end], rest[end + 1..])
     is_in_paragraph = not line.is_empty()
     rest = rest[end + 1..]
   }
@@ -35,6 +107,18 @@ pub fn join_lines(lines: [Cell]) -> List<Cell> {
 }
 
 fn add_line(edit joined: List<Cell>, line: [Cell], line_break: Cell, margin: Size) {
+  spec start = (old joined).size
+
+  claim joined.size == start + line.size + 1 and joined[..start] == old joined
+  claim every i in start..joined.size { is_prose(joined[i]) }
+  claim joined[joined.size - 1].char == line_break.char
+  claim if ends_between_words(old joined) {
+    words_of(joined) == words_of(old joined) + words_of(line + [line_break])
+  } by {
+    words_add_up(old joined, line + [line_break])
+    alike_texts_have_the_same_words(joined, old joined + line + [line_break])
+  }
+
   // No window tells a margin of its own full width from a wider one.
   place = Place.in_paragraph(u16(min(margin, max_window_size)))
   for cell in line { joined.push(Cell { ..cell, place }) }

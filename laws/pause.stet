@@ -18,7 +18,7 @@ pub fn an_answer_never_waits_behind_older_text(
   answer = read_message(text, layout)
   inputs = session.receive("\r")
   page_rows = session.page_rows()
-  spec room = whole_page(page_rows)
+  spec room = room_after(0, page_rows)
   session.write_as(layout, text)
   proof_only(
     inputs.size == 1
