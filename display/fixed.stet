@@ -3,7 +3,7 @@
 import ../protocol/negotiation { Height, Width, max_window_size }
 import ./cells { Cell, LineCount }
 import ./row { Row, cells_of }
-import ./wrap { count_fitting, end_of_line, end_of_spaces, width_of }
+import ./wrap { count_fitting, end_of_line, end_of_spaces, is_whole_lines, width_of }
 
 pub spec fn line_count_of(cells: [Cell]) -> Int { cells.count(cell => cell.char == '\n') }
 
@@ -70,4 +70,14 @@ pub fn first_row(cells: [Cell], width: Width) -> Row {
 
   (kept, columns) = count_fitting(line, width - 1)
   Row { end: kept, ending: if columns == width - 1 { :cut } else { :cut_after_gap }, next }
+}
+
+// A row never depends on what follows its line.
+pub proof fn later_text_does_not_change_a_row(lines: [Cell], after: [Cell], width: Width) {
+  require is_whole_lines(lines), not lines.is_empty(), lines.size + after.size <= Size.max_items()
+
+  claim first_row(lines + after, width) == first_row(lines, width)
+
+  prove end_of_line(lines + after) == end_of_line(lines)
+  prove (lines + after)[..end_of_line(lines)] == lines[..end_of_line(lines)]
 }

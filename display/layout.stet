@@ -6,7 +6,7 @@ import ./cells { Cell, is_fixed, is_prose, parse }
 import ./fixed
 import ./prose { words_of }
 import ./row { Row, cells_of }
-import ./wrap { is_blank, is_whole_lines, width_of }
+import ./wrap { ink_of, is_blank, is_whole_lines, width_of }
 
 // How a message is fitted to the window.
 pub type Layout =
@@ -54,7 +54,7 @@ pub fn first_row(cells: [Cell], width: Width) -> Row {
 
   claim result.start <= result.end <= result.next and 0 < result.next <= cells.size
   claim width_of(cells_of(result, cells)) <= width
-  claim every i in 0..result.end { cells[i].char != '\n' }
+  claim every i in 0..max(result.end, result.next - 1) { cells[i].char != '\n' }
 
   // Nothing that could be seen is skipped, unless a fixed line is cut off.
   claim every i in 0..result.start { cells[i].char == ' ' }
@@ -91,4 +91,76 @@ pub spec fn rows_of(cells: [Cell], width: Width) -> [[Cell]] {
   if cells.is_empty() { return [] }
   row = first_row(cells, width)
   [cells_of(row, cells)] + rows_of(cells[row.next..], width)
+}
+
+// In every layout, each row fits, and is only one row.
+pub proof fn rows_fit(cells: [Cell], width: Width) {
+  decreases cells.size
+
+  claim every row in rows_of(cells, width) {
+    width_of(row) <= width and every cell in row { cell.char != '\n' }
+  }
+
+  if not cells.is_empty() { rows_fit(cells[first_row(cells, width).next..], width) }
+}
+
+// Unless text is fixed, its rows have every character that can be seen, once, in order and in its
+// own style.
+pub proof fn rows_lose_nothing(cells: [Cell], width: Width) {
+  require every cell in cells { not is_fixed(cell) }
+  decreases cells.size
+
+  claim rows_of(cells, width).flat_map(row => ink_of(row)) == ink_of(cells)
+
+  if not cells.is_empty() {
+    row = first_row(cells, width)
+    rows_lose_nothing(cells[row.next..], width)
+    prove ink_of(cells[..row.start]) == []
+    prove ink_of(cells[row.end..row.next]) == []
+    prove ink_of(cells_of(row, cells)) == ink_of(cells[row.start..row.end])
+    prove cells
+      == cells[..row.start]
+        + cells[row.start..row.end]
+        + cells[row.end..row.next]
+        + cells[row.next..]
+  }
+}
+
+// A message with no layout is wrapped just as a prompt is.
+pub proof fn text_as_written_is_only_wrapped(cells: [Cell], width: Width) {
+  require every cell in cells { cell.place == :as_written }
+  decreases cells.size
+
+  claim rows_of(cells, width) == wrap.rows_of(cells, width)
+
+  if not cells.is_empty() {
+    text_as_written_is_only_wrapped(cells[first_row(cells, width).next..], width)
+  }
+}
+
+// Putting whole lines ahead of a text changes neither their rows nor its own, whatever the layouts.
+pub proof fn joined_texts_keep_their_rows(lines: [Cell], after: [Cell], width: Width) {
+  require is_whole_lines(lines), lines.size + after.size <= Size.max_items()
+  decreases lines.size
+
+  claim rows_of(lines + after, width) == rows_of(lines, width) + rows_of(after, width)
+
+  if not lines.is_empty() {
+    row = first_row(lines, width)
+    later_text_does_not_change_a_row(lines, after, width)
+    joined_texts_keep_their_rows(lines[row.next..], after, width)
+  }
+}
+
+proof fn later_text_does_not_change_a_row(lines: [Cell], after: [Cell], width: Width) {
+  require is_whole_lines(lines), not lines.is_empty(), lines.size + after.size <= Size.max_items()
+
+  claim first_row(lines + after, width) == first_row(lines, width)
+
+  wrap.later_text_does_not_change_a_row(lines, after, width)
+  prose.later_text_does_not_change_a_row(lines, after, width)
+  fixed.later_text_does_not_change_a_row(lines, after, width)
+  if lines[0].place is :in_paragraph(margin) and 2 * margin < width {
+    wrap.later_text_does_not_change_a_row(lines, after, width - margin)
+  }
 }

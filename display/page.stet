@@ -2,10 +2,11 @@
 
 import ../protocol/negotiation { Client, Height, Width }
 import ../protocol/terminal { Colors }
-import ./cells { Cell, drawing_of }
-import ./fixed { room_needed }
+import ./cells { Cell, drawing_of, is_fixed }
+import ./fixed { is_message, line_count_of, room_needed }
 import ./layout { first_row, rows_of }
 import ./row { cells_of }
+import ./wrap { is_whole_lines }
 
 // There's room for `left` more rows, on a page that has `page_rows` in all.
 pub spec data Room { left: Int, page_rows: Height }
@@ -97,6 +98,58 @@ pub proof fn only_a_fixed_message_ends_a_page_early(text: [Cell], width: Width, 
       width,
       after_row(room),
     )
+  }
+}
+
+// A page never ends within a fixed message that fits on a page, whatever comes before or after it.
+pub proof fn a_fixed_message_is_never_split(
+  before: [Cell],
+  message: [Cell],
+  after: [Cell],
+  width: Width,
+  room: Room,
+) {
+  require is_whole_lines(before), is_whole_lines(message), is_message(message)
+  require line_count_of(message) <= room.page_rows
+  require before.size + message.size + after.size <= Size.max_items()
+  decreases before.size
+
+  spec text = before + message + after
+  spec left = rest_of(text, width, room).size
+
+  claim left >= message.size + after.size or left <= after.size
+
+  if can_begin(text, room) {
+    if before.is_empty() {
+      fixed_lines_that_fit_are_all_shown(message, after, width, room)
+    } else {
+      next = first_row(text, width).next
+      prove next <= before.size
+      prove text[next..] == before[next..] + message + after
+      a_fixed_message_is_never_split(before[next..], message, after, width, after_row(room))
+    }
+  }
+}
+
+proof fn fixed_lines_that_fit_are_all_shown(
+  lines: [Cell],
+  after: [Cell],
+  width: Width,
+  room: Room,
+) {
+  require is_whole_lines(lines), lines.size + after.size <= Size.max_items()
+  require every i, cell in lines { cell.place == :fixed or (i == 0 and is_fixed(cell)) }
+  require lines.is_empty() or (can_begin(lines, room) and line_count_of(lines) <= room.left)
+  decreases lines.size
+
+  claim rest_of(lines + after, width, room).size <= after.size
+
+  if not lines.is_empty() {
+    next = first_row(lines + after, width).next
+    prove next <= lines.size and lines[next - 1].char == '\n'
+    prove line_count_of(lines[next..]) < line_count_of(lines)
+    prove (lines + after)[next..] == lines[next..] + after
+    fixed_lines_that_fit_are_all_shown(lines[next..], after, width, after_row(room))
   }
 }
 

@@ -244,3 +244,22 @@ pub fn later_row(cells: [Cell], width: Width, margin: Size) -> Row {
   row = wrap.first_row(cells, width - padding)
   Row { padding, end: row.end, next: row.next }
 }
+
+// A row never depends on what follows its line.
+pub proof fn later_text_does_not_change_a_row(lines: [Cell], after: [Cell], width: Width) {
+  require is_whole_lines(lines), not lines.is_empty(), lines.size + after.size <= Size.max_items()
+
+  claim opening_row(lines + after, width) == opening_row(lines, width)
+
+  indent = indent_of(lines)
+  lead = lead_of(lines)
+  prove indent_of(lines + after) == indent
+  prove marker_size((lines + after)[indent..]) == marker_size(lines[indent..])
+  prove item_margin(lines + after) == item_margin(lines)
+  prove lead_of(lines + after) == lead
+  if 2 * lead >= width {
+    wrap.later_text_does_not_change_a_row(lines[indent..], after, width)
+  } else {
+    wrap.later_text_does_not_change_a_row(lines[lead..], after, width - lead)
+  }
+}

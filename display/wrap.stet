@@ -51,18 +51,11 @@ pub spec fn is_whole_lines(cells: [Cell]) -> Bool {
   cells.is_empty() or cells[cells.size - 1].char == '\n'
 }
 
-// Putting whole lines ahead of a text changes neither their rows nor its own.
-pub proof fn joined_texts_keep_their_rows(lines: [Cell], after: [Cell], width: Width) {
-  require is_whole_lines(lines), lines.size + after.size <= Size.max_items()
-  decreases lines.size
+// A row never depends on what follows its line.
+pub proof fn later_text_does_not_change_a_row(lines: [Cell], after: [Cell], width: Width) {
+  require is_whole_lines(lines), not lines.is_empty(), lines.size + after.size <= Size.max_items()
 
-  claim rows_of(lines + after, width) == rows_of(lines, width) + rows_of(after, width)
-
-  if not lines.is_empty() {
-    row = first_row(lines, width)
-    prove first_row(lines + after, width) == row
-    joined_texts_keep_their_rows(lines[row.next..], after, width)
-  }
+  claim first_row(lines + after, width) == first_row(lines, width)
 }
 
 // Breaks at the last space that fits. A word is only split if it's wider than a whole row.
