@@ -77,7 +77,4 @@ pub proof fn later_text_does_not_change_a_row(lines: [Cell], after: [Cell], widt
   require is_whole_lines(lines), not lines.is_empty(), lines.size + after.size <= Size.max_items()
 
   claim first_row(lines + after, width) == first_row(lines, width)
-
-  prove end_of_line(lines + after) == end_of_line(lines)
-  prove (lines + after)[..end_of_line(lines)] == lines[..end_of_line(lines)]
 }

@@ -124,8 +124,6 @@ pub proof fn a_fixed_message_is_never_split(
       fixed_lines_that_fit_are_all_shown(message, after, width, room)
     } else {
       next = first_row(text, width).next
-      prove next <= before.size
-      prove text[next..] == before[next..] + message + after
       a_fixed_message_is_never_split(before[next..], message, after, width, after_row(room))
     }
   }
@@ -147,8 +145,6 @@ proof fn fixed_lines_that_fit_are_all_shown(
   if not lines.is_empty() {
     next = first_row(lines + after, width).next
     prove next <= lines.size and lines[next - 1].char == '\n'
-    prove line_count_of(lines[next..]) < line_count_of(lines)
-    prove (lines + after)[next..] == lines[next..] + after
     fixed_lines_that_fit_are_all_shown(lines[next..], after, width, after_row(room))
   }
 }

@@ -106,6 +106,7 @@ pub fn count_fitting(cells: [Cell], width: Size) -> (Size, Size) {
 
   var used = 0
   for at, cell in cells {
+    // `used` is the width of the cells that have fitted so far.
     invariant used == width_of(cells[..at]) and 0 <= used <= width
 
     wanted = used + unicode.char_width(cell.char)
