@@ -1,12 +1,12 @@
 # telnet
-The Telnet layer of a multiplayer text game, as a library for C. Your server keeps the sockets and the game. The library negotiates window size, terminal type and echo, and returns clean command lines. It wraps your text to each player's window, adapts its ANSI colors to their client, pauses at each screenful, and redraws the prompt after interruptions.
+The Telnet layer of a multiplayer text game, as a library for C. Your server keeps the sockets and the game. The library negotiates window size, terminal type and echo, and returns clean command lines. It lays out your prose, lists and maps for each player's window, adapts its ANSI colors to their client, pauses at each screenful, and redraws the prompt after interruptions.
 
 ## Build it and play
     stet release --lib c telnet.stet -o dist/c
     cc -O2 -iquote dist/c hosts/c/server.c dist/c/libtelnet.a -pthread -o dist/server
     dist/server 4000
 
-Connect a Telnet or MUD client to port 4000 on the loopback address, and try `look`, `read` and `say hello`. The server stops after an hour.
+Connect a Telnet or MUD client to port 4000 on the loopback address, and try `look`, `map`, `read` and `say hello`. The server stops after an hour.
 
 ## Use it
 Keep a `telnet_Session` for each connection. This program plays one turn, and builds as the server does.
@@ -46,17 +46,52 @@ int main(void) {
 | `receive` | Takes bytes from the socket, and returns the lines that they finish |
 | `write` | Shows a message, and pauses when the screen is full. A blank line resumes it, and `q` drops all that's paused |
 | `interrupt` | Shows a message at once, even during a pause. Use it for chat and attacks |
+| `write_as`, `interrupt_as` | Do the same, in the layout that you give |
 | `set_prompt`, `show_prompt` | Set the prompt, and draw it at the end of a turn if it isn't showing |
 | `hide_input` | Asks the client to hide typing, for a password |
 | `output`, `mark_sent` | Give the bytes for the socket, and remove those that it took |
 | `client`, `is_negotiating` | Say what the client has agreed to, and whether answers are still to come |
-| `paused_size` | Says how many characters are paused in all. Each takes 16 bytes |
+| `paused_size` | Says how many characters are paused in all. Prose is counted after its lines are joined. Each takes 20 bytes |
 
 During a pause, any other line goes to the game, even a refused one. It begins a new screenful, but doesn't turn the page. What you write after it goes ahead of all the text that was paused before it, in the order written. As much as the screenful has room for is shown at once, and the rest is paused. The older text stays put until a blank line turns the page, which shows the newer text and then the older. After that, messages wait behind everything again, until the next command.
 
 The header, dist/c/telnet.h, has the details. Use a session from one thread at a time. Set `SO_OOBINLINE` on each socket, or a client's Synch, which may follow Ctrl-C, loses a byte and spoils the next command. The library never drops output by itself, so disconnect a player whose `output` and `paused_size` grow too large, as hosts/c/server.c does.
 
+## Layouts
+`write` and `interrupt` wrap each line by itself, which is `telnet_Layout_as_written`. Prompts are always wrapped that way. A message can have one of two other layouts, and nothing in its text can change that.
+```c
+telnet_Session_write_as(&session, telnet_Layout_prose, bytes(
+    "The forge is\n"
+    "hot. For sale:\n"
+    "  - A long sword of\n"
+    "    folded steel\n"
+    "  10. Chain mail, one careful owner"));
+telnet_Session_write_as(&session, telnet_Layout_fixed, bytes(
+    "[Gate]--[Yard]--[Forge]--[Well]\n"
+    "          |\n"
+    "        [Keep]"));
+```
+In a window of 24 columns, the player sees:
+```text
+The forge is hot. For
+sale:
+  - A long sword of
+    folded steel
+  10. Chain mail, one
+      careful owner
+[Gate]--[Yard]--[Forge]>
+          |
+        [Keep]
+```
+**Prose** joins lines into paragraphs, and wraps those. An empty line ends a paragraph, and an indented line begins one. So does an item, which is a line that has, after any indent, `-`, `*`, `•`, or one to three digits and `.` or `)`, and then a space and some text. An item's later rows line up under its text. To continue an item on another line, indent that line to the same column.
+
+**Fixed** text has one row for each line. A line that's too wide is cut off, and ends in `>`. A message that fits on a page is never split by a pause, but waits for the next page.
+
+Paused text keeps its layout, and each row is laid out for the window as it is when the row is sent. NOTES.md has the finer rules.
+
 ## Limits
+- **A sentence's line that happens to begin like an item is an item.** In prose, "He counted to\n10. Then he ran." has one. Break the line somewhere else.
+- **What's cut off a fixed line is never shown,** even if the window grows afterward.
 - **Colors are ANSI codes,** as in `ESC [ 31 m`, so translate your own markup first. A color with colons, such as `38:5:208`, is left out, and its text keeps the color before it.
 - **Widths are counted a character at a time.** ❤️ is one column, as in tmux, so a row of them overflows a terminal that draws each in two. A joined emoji may be split across rows.
 - **Don't let `q` mean quit.** One that arrives together with the command that begins a pause goes to the game. And during a pause, a blank line or `q` is for the pager even while typing is hidden.
@@ -74,19 +109,21 @@ Each call's claims are above its code, and the rules that span several calls are
 
 - **Negotiation doesn't loop.** A request for an option's current setting gets no reply, and a request for a change gets an answer. Whatever a client sends, it gets at most 4,000 bytes of replies between the game's calls, including the questions about its terminal's name. That leaves out our refusals, so a client that answers each no by asking again is refused each time. `hide_input` sends at most one request. The opening questions, and that typing is shown again afterward, are only tested.
 - **Negotiation never gets into a command.** No option request, keepalive or well-formed subnegotiation, of any length, ends or changes the line that's being typed. It makes no difference where the network splits the stream, unless the game makes a call in between. A command has no ASCII control character and no byte 255, and is never longer than the limit that you set. Erasing never eats the next character. That a command has just what was typed, after erasing and arrow keys, is only tested, and so is a damaged subnegotiation.
-- **A row fits its window,** in messages, interruptions and prompts alike, by the character widths of Stet's `unicode` package. Wrapping skips only spaces and line breaks, and keeps empty lines. It only splits a word that fills a row by itself, and never breaks where a later word would have fitted. That a message begins at the left edge is only tested, and so is picking the window's size out of the stream.
+- **A row fits its window,** in every layout, and in messages, interruptions and prompts alike, by the character widths of Stet's `unicode` package. Text with no layout is only wrapped. Wrapping skips only spaces and line breaks, and keeps empty lines. It only splits a word that fills a row by itself, and never breaks where a later word would have fitted. That a message begins at the left edge is only tested, and so is picking the window's size out of the stream.
+- **Prose shows every word once, in order and in its colors.** Joining lines never loses a word, splits one or runs two together, and the rows have every character of them. No row ends where its paragraph's next word would have fitted, and a word is only split if it fills the room on its row. Which lines are items or are joined, what margin each paragraph has, and the colors of its spaces are only tested.
+- **A fixed line is one row, with each character in its column.** The row is the start of the line, in its colors. If more than spaces overflows, it has all that fits before the last column, and a mark in that column. Otherwise it has no mark, and only loses spaces that don't fit. That the mark is an unstyled `>` is only tested. A page never ends within a fixed message that fits on a page, whatever comes before or after it.
 - **Color codes take up no width.** No escape or other control character but LF is left in the text that's measured. Plain ASCII is kept as it is. Reading the codes, tabs and other characters is only tested.
 - **A client only gets styles that it can show,** in messages, interruptions and prompts alike. Where 16 colors would make text match its background, it's made bold, which most such clients show as brighter. Working out its colors from its names, choosing the nearest color and spelling the code are only tested.
-- **Paused text resumes exactly where it stopped.** `write` sends as many rows as the page has room for, and pauses the rest. It never changes or shows text that's already paused. A line of `q` drops all of that, and a blank line sends the next page, of at least one row. Any other line leaves it all paused, and no other byte and no other call touches it. If the window and colors stay the same, the pages add up to the very bytes that the text would have been without a pause. An answer that goes ahead of it doesn't change its rows.
-- **An answer never waits behind older text.** After any line that goes to the game, and until a blank line turns the page, what's written goes ahead of all that was paused before it, in the order written. It's shown at once, as far as the page has room.
+- **Paused text resumes exactly where it stopped.** In any layout, `write` and `write_as` send as many rows as the page has room for, and pause the rest. A page only ends early before a fixed message that it hasn't room for, and that fits on a page by itself. They never change or show text that's already paused. A line of `q` drops all of that, and a blank line sends the next page, of at least one row. Any other line leaves it all paused, and no other byte and no other call touches it. If the window and colors stay the same, the pages add up to the very bytes that the text would have been without a pause. An answer that goes ahead of it doesn't change its rows, whatever their layouts.
+- **An answer never waits behind older text.** After any line that goes to the game, and until a blank line turns the page, what's written goes ahead of all that was paused before it, in the order written. It's shown at once, as far as the page has room, which for a fixed message that fits on a page is all or none.
 - **An interruption is sent whole, and counts toward the screenful.** The next `show_prompt` then draws the prompt, or during a pause the pager's. A page leaves room for either, unless the window is too small. How many rows an old prompt and the player's typing still take up is only tested.
 - **A password is never sent back.** Whichever line is entered after `hide_input`, the session and its output are the same afterward. While it's half typed, no call's output depends on it. There are two exceptions. During a pause, a blank line or `q` is still for the pager. And if hiding stops before anything has been typed, the line isn't secret. The proof doesn't cover timing, or what the game does with the line.
 - **No byte of a password is replaced.** A hidden line that reaches the game as text was UTF-8, and keeps all of its characters but those that are unsafe to print, such as controls and marks of direction. It's only refused if it's too long or isn't UTF-8. As in any line, what erasing, tabs and arrow keys do to it first is only tested.
-- **No input makes the library panic or run forever.** What it keeps of a line, a subnegotiation and a terminal's names is limited, but its output and paused text aren't. The process still ends if it runs out of memory. Sizes from C are checked on every call, and an impossible one ends it too, as when more bytes are marked as sent than there are.
+- **No input makes the library panic or run forever.** What it keeps of a line, a subnegotiation and a terminal's names is limited, but its output and paused text aren't. The process still ends if it runs out of memory. Sizes and layouts from C are checked on every call, and an impossible one ends it too, as when more bytes are marked as sent than there are.
 
 ## What's tested
-tests/screen.tests plays the calls in any order against a screen of its own, and checks the width, colors, page height, order of the text, prompt and password as a player would see them. tests/pause.tests compares every byte that's sent during a pause with a plain list of rows. Other tests negotiate with a client that acknowledges everything.
+tests/screen.tests plays the calls in any order against a screen of its own, and checks the width, colors, page height, order of the text, prompt and password as a player would see them. tests/pause.tests compares every byte that's sent during a pause with a plain list of rows. tests/layout.tests does the same for prose and maps, in color and in a window that changes, with a plain model of their rules. Other tests negotiate with a client that acknowledges everything.
 
-test/every_call.sh proves that no method but `receive` and `write` changes paused text, including any that's added later. It does so on a copy of the source, since the header would call a claim of that form unproved.
+test/every_call.sh proves that no method but `receive`, `write` and `write_as` changes paused text, including any that's added later. It does so on a copy of the source, since the header would call a claim of that form unproved.
 
-test/hosts.sh makes a release, and fails if the header calls any claim unproved or weak. It checks the library from C with 4 MB messages, commands at each of their pages, and random bytes, and plays the example server over sockets. Nothing is proved about the C code. curl's Telnet client has been tried by hand, but no real MUD client has.
+test/hosts.sh makes a release, and fails if the header calls any claim unproved or weak. It checks the library from C with 4 MB messages in each layout, commands at each of their pages, and random bytes, and plays the example server over sockets. Nothing is proved about the C code. curl's Telnet client has been tried by hand, but no real MUD client has.
