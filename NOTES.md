@@ -1,7 +1,7 @@
 # Notes
 
 ## Open questions
-None.
+- Is it right that repeating leaves hidden lines out? Its ticket doesn't mention them. Read to the letter, `!` after signing in would show the password, and a password of `!` would reach the game as the player's name. Rule 7 forbids the first, and the proved rule that a password has the characters that were typed forbids the second. So we keep both, as rule 16.
 
 ## Rules that must always hold
 1. Negotiation never loops. A request for the current setting gets no reply.
@@ -17,6 +17,9 @@ None.
 11. In a fixed message, every character that I see is in the line and column where the builder put it, and a `>` tells me whenever more than spaces was cut off.
 12. A fixed message that fits on a page by itself is never split by a pause.
 13. Nothing in a message's text can change its layout.
+14. The command that I'm shown after `!` is the one that the game gets, and the game gets it once.
+15. Repeating never changes a line that isn't just `!`.
+16. If any of a line was hidden, it never becomes the last command, and it's never replaced by the last command, even if it's just `!`.
 
 ## Other rules
 - A client that gives no window size, or a size of 0, gets 80 columns and 24 rows. A width of 1 counts as 2.
@@ -29,6 +32,8 @@ None.
 - A line ends at CR LF, CR NUL, CR or LF. Its spaces are kept, and a tab becomes a space.
 - Backspace, Delete, Ctrl-U and Telnet's erase and interrupt commands edit the line. Other control characters and arrow keys are left out.
 - A line that's too long is refused whole, and never cut short. A byte that isn't UTF-8 counts as three, or as one in a hidden line.
+- Repeating is off at first, and turning it off forgets the last command. That's the latest line that reached the game as a command while it was on, apart from hidden lines, blank ones and `!` itself. So a `q` counts, unless it was for the pager.
+- A line of only Unicode spaces is blank, for repeating as for the pager. But only ordinary spaces and tabs may stand around `!`, as around `q`. They count toward the limit on a line.
 - A subnegotiation lasts until IAC SE. It's ignored if it's damaged, or longer than 64 bytes.
 - In outgoing text, tabs stop at every 8th column, and other control characters and escape codes are left out.
 - Rows break at spaces, and a word is only split if it's wider than the room on the row where it begins.
