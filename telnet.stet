@@ -12,6 +12,7 @@ import ./display/layout { Layout, first_row, read_message, rows_of }
 import ./display/page { can_begin, page_of, rest_of, room_after, row_count_of, whole_of }
 import ./display/pager { Pager }
 import ./display/wrap
+import ./protocol/history { History }
 import ./protocol/line_editor { Input, LineEditor }
 import ./protocol/negotiation { Client, Height, Negotiation, answer_to, max_window_size }
 import ./protocol/wire { Decoder, Verb, go_ahead, iac }
@@ -21,6 +22,7 @@ pub type Session {
   decoder: Decoder,
   negotiation: Negotiation,
   editor: LineEditor,
+  history: History = History.new(),
   outbox: List<u8>,
   pager: Pager,
   prompt: List<Cell> = [],
@@ -62,8 +64,8 @@ export fn Session.new(max_command_size: Size) -> Session {
 
 // Takes bytes from the socket, in pieces of any size, and returns the lines that they finish.
 // While text is paused, a blank line or `q` is for the pager, and isn't returned. No other line
-// turns the page. Set SO_OOBINLINE on the socket, so that it doesn't hold back a byte of Telnet's
-// Synch.
+// turns the page. See `set_repeating` for a line of `!`. Set SO_OOBINLINE on the socket, so that it
+// doesn't hold back a byte of Telnet's Synch.
 export fn Session.receive(edit self, bytes: [u8]) -> List<Input> {
   spec before = (old @pager).held()
 
@@ -261,6 +263,13 @@ export fn Session.hide_input(edit self, is_hidden: Bool) {
   @negotiation.hide_input(is_hidden, edit @outbox)
 }
 
+// Turns repeating on or off. It's off at first, and turning it off forgets the last command. While
+// it's on, `receive` returns the last command in place of a line that's just `!`, and shows it as
+// `interrupt` would. If there's none, the line is returned as typed. Blank lines, refused lines,
+// lines for the pager and `!` itself don't count as the last command. A hidden line doesn't either,
+// and is returned as typed even if it's `!`.
+export fn Session.set_repeating(edit self, is_on: Bool) { @history.set_on(is_on) }
+
 // Draws the prompt, unless it's already showing. Call this at the end of each turn of the game, so
 // that a run of messages is followed by one prompt.
 export fn Session.show_prompt(edit self) {
@@ -408,6 +417,7 @@ fn Session.receive_byte(edit self, byte: u8) -> Input? {
 }
 
 fn Session.type_key(edit self, key: u8) -> Input? {
+  was_secret = @editor.is_secret
   input = @editor.push(key) else {
     if @editor.has_visible_text() { @cursor = @cursor_after_typing() }
     return none
@@ -417,21 +427,34 @@ fn Session.type_key(edit self, key: u8) -> Input? {
   if @client().is_input_hidden { @outbox.extend("\r\n") }
   @cursor = :on_empty_row
   @pager.begin_page()
-  if not @is_paused() { return input }
+  if @is_paused() {
+    if input is :command(line) and line.trim().equals_no_case_ascii("q") {
+      @pager.discard()
+      return none
+    }
 
-  if input is :command(line) and line.trim().equals_no_case_ascii("q") {
-    @pager.discard()
-    return none
+    if input is :command(line) and line.is_blank() {
+      @pager.bring_back()
+      @fill_page()
+      return none
+    }
+
+    @pager.set_aside()
   }
 
-  if input is :command(line) and line.is_blank() {
-    @pager.bring_back()
-    @fill_page()
-    return none
+  // A password mustn't be shown by a later `!`, or be replaced if it's `!` itself.
+  if was_secret { input } else { @repeat_or_remember(input) }
+}
+
+// Returns what the game gets for a line.
+fn Session.repeat_or_remember(edit self, take input: Input) -> Input {
+  command = @history.recall(input) else {
+    @history.remember(input)
+    return input
   }
 
-  @pager.set_aside()
-  input
+  @interrupt_as(:as_written, command)
+  :command(command)
 }
 
 // The client shows typing by itself, which moves the cursor.

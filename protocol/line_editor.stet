@@ -21,7 +21,7 @@ pub type LineEditor {
   key_code: KeyCode = :outside,
   pub readonly is_hiding: Bool = false,
   // Whether any of this line was hidden. It stays secret even if hiding stops before it's finished.
-  is_secret: Bool = false,
+  pub readonly is_secret: Bool = false,
 }
   claim @is_secret or not @is_hiding
   claim every method except [hide] { @is_hiding == old @is_hiding }
