@@ -1,17 +1,27 @@
-// Compares the pager with a plain list of rows. Every line here fits on a row, and the prompts take
-// one, so nothing uses the library's own wrapping.
+// Compares the pager and `!` with a plain list of rows. Every line here fits on a row, and the
+// prompts take one, so nothing uses the library's own wrapping.
 
+import ../protocol/line_editor { Input }
 import ../telnet { Session }
 
 const more = "[Enter: more, q: stop] "
 
-// The lines that go to the game. The last two are refused.
+// The lines that go to the game. The second is refused, and so is the third if it's hidden.
 type Line = command | too_long | not_utf8
 
 type Count = Int where 1 <= it <= 6
 type Height = u8 where 1 <= it <= 6
 
-type Step = write(Count) | interrupt | show_prompt | enter(Line) | blank | quit
+type Step =
+  | write(Count)
+  | interrupt
+  | show_prompt
+  | enter(Line)
+  | blank
+  | quit
+  | repeat
+  | set_repeating(Bool)
+  | hide(Bool)
 
 type Model {
   page_rows: Int,
@@ -22,6 +32,10 @@ type Model {
   rows_since_enter: Int = 0,
   is_prompt_showing: Bool = false,
   sent: Text = "",
+  is_hiding: Bool = true,
+  is_repeating: Bool = false,
+  // The commands that have counted since repeating was turned on.
+  commands: List<Text> = [],
 }
 
 fn Model.write(edit self, row: Str) {
@@ -57,6 +71,10 @@ fn Model.enter(edit self, is_for_game: Bool) {
   @answer_rows = if is_for_game { 0 } else { none }
 }
 
+fn Model.note_command(edit self, command: Str) {
+  if @is_repeating and not @is_hiding { @commands.push(command) }
+}
+
 fn Model.turn_page(edit self) {
   while @rows_since_enter < @page_rows and not @paused.is_empty() { @show(@paused.remove(0)) }
 }
@@ -84,13 +102,16 @@ fn play(height: Height, steps: [Step]) {
         model.show_prompt()
       }
       :enter(line) => {
-        expect match line {
-          :command => session.receive("look\r\n") == [:command("look")]
-          :too_long => session.receive("quaff\r\n") == [:too_long]
-          :not_utf8 => session.receive(['q', 0xe9, '\r', '\n']) == [:not_utf8]
+        (typed, input): (List<u8>, Input) = match line {
+          :command => (copy "look".bytes, :command("look"))
+          :too_long => (copy "quaff".bytes, :too_long)
+          :not_utf8 =>
+            (['q', 0xe9], if model.is_hiding { :not_utf8 } else { :command("q\u{fffd}") })
         }
 
+        expect session.receive(concat([typed, "\r\n"])) == [input]
         model.enter(true)
+        if input is :command(command) { model.note_command(command) }
       }
       :blank => {
         expect session.receive("\r\n").is_empty() == is_paused
@@ -101,6 +122,25 @@ fn play(height: Height, steps: [Step]) {
         expect session.receive("q\r\n").is_empty() == is_paused
         model.enter(not is_paused)
         model.paused.clear()
+        if not is_paused { model.note_command("q") }
+      }
+      :repeat => {
+        model.enter(true)
+        if not model.is_hiding and model.commands.last() is some(command) {
+          expect session.receive(" !\r\n") == [:command(command)]
+          model.show(command)
+        } else {
+          expect session.receive(" !\r\n") == [:command(" !")]
+        }
+      }
+      :set_repeating(is_on) => {
+        session.set_repeating(is_on)
+        model.is_repeating = is_on
+        if not is_on { model.commands.clear() }
+      }
+      :hide(is_hiding) => {
+        session.hide_input(is_hiding)
+        model.is_hiding = is_hiding
       }
     }
 
@@ -124,7 +164,30 @@ test "each row is shown when a plain list says so, after any five steps of a pau
     :blank,
     :quit,
   ]
-  var plays: List<List<Step>> = [[:write(5)]]
+  play_any_five([:write(5)], steps)
+}
+
+const start_repeating: List<Step> = [:hide(false), :set_repeating(true)]
+
+test "! repeats what a plain list says" (height: Height, steps: List<Step>) {
+  play(height, start_repeating + steps)
+}
+
+test "! repeats what a plain list says, after any five steps" {
+  steps: List<Step> = [
+    :write(3),
+    :enter(:command),
+    :blank,
+    :quit,
+    :repeat,
+    :hide(true),
+    :hide(false),
+  ]
+  play_any_five(start_repeating, steps)
+}
+
+fn play_any_five(opening: [Step], steps: [Step]) {
+  var plays: List<List<Step>> = [opening]
   for _ in 0..5 {
     plays = plays.flat_map(earlier => steps.map(step => earlier + [step]))
   }

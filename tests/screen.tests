@@ -37,6 +37,8 @@ type Step =
   | erase_line
   | enter
   | quit
+  | repeat
+  | set_repeating(Bool)
   | request(VerbCode, u8)
   | resize(Columns, Rows)
 
@@ -111,6 +113,8 @@ fn Player.take_step(edit self, step: Step) {
       if @typed == 0 { @unread.clear() }
       @enter("q")
     }
+    :repeat => @enter("!")
+    :set_repeating(is_on) => @session.set_repeating(is_on)
     // Withdrawing the size or the name would change what the screen should expect.
     :request(verb, option) => if verb != 252 or option is not 24 | 31 { @send([255, verb, option]) }
     :resize(width, height) => {
@@ -242,10 +246,31 @@ test "the screen keeps every rule after any four steps" {
     :request(253, 1),
   ]
 
+  play_any_four([], steps, [])
+}
+
+test "the screen keeps every rule when ! follows any four steps" {
+  steps: List<Step> = [
+    :write(5, true),
+    :hide(true),
+    :hide(false),
+    :show_prompt,
+    :letters(3),
+    :enter,
+    :repeat,
+    :request(253, 1),
+  ]
+
+  play_any_four([:set_repeating(true), :letters(3), :enter], steps, [:repeat])
+}
+
+fn play_any_four(opening: [Step], steps: [Step], ending: [Step]) {
   for first in steps {
     for second in steps {
       for third in steps {
-        for fourth in steps { play(:old, 24, 4, [first, second, third, fourth]) }
+        for fourth in steps {
+          play(:old, 24, 4, opening + [first, second, third, fourth] + ending)
+        }
       }
     }
   }
