@@ -173,6 +173,32 @@ static void check_waiting_map(size_t size) {
   free(text);
 }
 
+// Repeats a command that's as long as the limit, many times in one packet.
+static void check_repeats(size_t size, size_t count) {
+  uint8_t *text = malloc(size), *packet = malloc(2 * count);
+  EXPECT(text && packet);
+  memset(text, 'z', size);
+  for (size_t i = 0; i < count; i++) memcpy(packet + 2 * i, "!\n", 2);
+  telnet_Bytes command = {text, size};
+
+  telnet_Session session;
+  telnet_Session_new(size, &session);
+  telnet_Session_set_repeating(&session, true);
+  EXPECT(count_inputs(&session, command) == 0 && count_inputs(&session, BYTES("\r\n")) == 1);
+  telnet_InputList inputs = telnet_Session_receive(&session, (telnet_Bytes){packet, 2 * count});
+  EXPECT(inputs.size == count);
+  for (size_t i = 0; i < count; i++) {
+    EXPECT(inputs.data[i].kind == telnet_Input_command);
+    EXPECT(same(inputs.data[i].command.data, inputs.data[i].command.size, command));
+  }
+
+  EXPECT(drain(&session, 'z') == size * count && telnet_Session_paused_size(&session) == 0);
+  telnet_drop_InputList(&inputs);
+  telnet_drop_Session(&session);
+  free(packet);
+  free(text);
+}
+
 // Sends random bytes, with a great many of Telnet's commands among them, and says each line back.
 static void check_noise(size_t size) {
   static const uint8_t common[] = {255, 255, 255, 240, 240, 250, 251, 252, 253, 254, 0, 1, 24, 31, 27, '\r'};
@@ -216,6 +242,8 @@ int main(int argc, char **argv) {
   check_deep_item(size);
   check_waiting_map(size);
   check_answers(size);
+  check_repeats(size, 2);
+  check_repeats(8, size / 8);
   check_noise(size);
   puts("check: passed");
 }

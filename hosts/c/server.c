@@ -110,7 +110,7 @@ static void play(Player *player, const char *line) {
     telnet_Session_interrupt(&player->session, bytes("Goodbye."));
     player->stage = LEAVING;
   } else if (line[0]) {
-    tell(player, "Try look, map, read, say WORDS or quit.");
+    tell(player, "Try look, map, read, say WORDS or quit. Enter ! to repeat your last command.");
   }
 }
 
@@ -155,6 +155,7 @@ static void accept_player(int listener) {
 
   *player = (Player){.stage = CONNECTING, .socket = socket, .greet_by = now_ms() + NEGOTIATION_MS};
   telnet_Session_new(MAX_COMMAND, &player->session);
+  telnet_Session_set_repeating(&player->session, true);
 }
 
 static void drop_player(Player *player) {
@@ -165,13 +166,8 @@ static void drop_player(Player *player) {
 
 static bool should_retry(void) { return errno == EAGAIN || errno == EWOULDBLOCK || errno == EINTR; }
 
-// Returns false if the connection is over.
-static bool read_from(Player *player) {
-  uint8_t packet[1024];
-  ssize_t size = read(player->socket, packet, sizeof packet);
-  if (size <= 0) return size < 0 && should_retry();
-
-  telnet_InputList inputs = telnet_Session_receive(&player->session, (telnet_Bytes){packet, size});
+static void receive(Player *player, telnet_Bytes received) {
+  telnet_InputList inputs = telnet_Session_receive(&player->session, received);
   for (telnet_Input *input = inputs.data; input < inputs.data + inputs.size; input++) {
     if (player->stage == CONNECTING) greet(player);
     if (input->kind == telnet_Input_too_long) {
@@ -187,6 +183,19 @@ static bool read_from(Player *player) {
   }
 
   telnet_drop_InputList(&inputs);
+}
+
+// Returns false if the connection is over.
+static bool read_from(Player *player) {
+  uint8_t packet[1024];
+  ssize_t size = read(player->socket, packet, sizeof packet);
+  if (size <= 0) return size < 0 && should_retry();
+
+  // A password may come in one packet with the name. Going a byte at a time lets us hide it before
+  // it's received. Otherwise it would be the last command, and `!` would show it.
+  ssize_t at = 0;
+  for (; at < size && player->stage < PLAYING; at++) receive(player, (telnet_Bytes){packet + at, 1});
+  receive(player, (telnet_Bytes){packet + at, size - at});
   return true;
 }
 

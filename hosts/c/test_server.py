@@ -8,6 +8,7 @@ import unittest
 
 SERVER = sys.argv.pop(1)
 MORE = "[Enter: more, q: stop] "
+HELP = "Try look, map, read, say WORDS or quit. Enter ! to repeat your last command."
 COLOR = re.compile("\x1b\\[[0-9;]*m")
 COMMAND = re.compile(rb"\xff[\xfb-\xfe].|\xff\xfa.*?\xff\xf0|\xff\xf9", re.DOTALL)
 
@@ -132,6 +133,27 @@ class ServerTest(unittest.TestCase):
             page = rows(ann.enter(""))
         whole_log = rows(self.join("Bob", 40, 1000, b"xterm").enter("read"))
         self.assertEqual(seen + page, whole_log)
+
+    def test_each_player_repeats_their_own_last_command(self):
+        ann = self.join("Ann", 80, 24, b"dumb")
+        bob = self.join("Bob", 80, 24, b"dumb")
+        ann.read_to_prompt()
+        ann.enter("say hello")
+        bob.read_to_prompt()
+        self.assertEqual(rows(bob.enter("help")), [HELP, "> "])
+        self.assertEqual(rows(ann.enter("!")), ["say hello", "You speak.", "> "])
+        self.assertEqual(rows(bob.read_to_prompt()), ["", "Ann says: hello", "> "])
+        self.assertEqual(rows(bob.enter("!")), ["help", HELP, "> "])
+
+    def test_a_password_is_not_repeated(self):
+        self.assertEqual(rows(self.join("Ann", 80, 24, b"dumb").enter("!")), ["Ann", HELP, "> "])
+
+    def test_a_password_that_comes_with_the_name_is_not_repeated(self):
+        with socket.create_connection(("127.0.0.1", self.port), timeout=20) as raw, raw.makefile("rb") as text:
+            raw.sendall(b"Cy\r\nxyzzy\r\n!\r\nmap\r\n!\r\nquit\r\n")
+            shown = text.read()
+        self.assertNotIn(b"xyzzy", shown)
+        self.assertEqual(shown.count(b"[Cellar]"), 2)
 
     def test_a_synch_leaves_the_next_command_alone(self):
         # Telnet's Synch is IAC DM, sent as urgent data. Clients differ in which byte they mark.
