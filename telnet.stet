@@ -4,7 +4,7 @@
 // Players are strangers, and a panic would end the whole server.
 must not panic
 
-part laws/commands, laws/negotiation, laws/password, laws/pause
+part laws/commands, laws/negotiation, laws/password, laws/pause, laws/repeat
 
 import ./display/cells { Cell, draw, drawing_of, parse }
 import ./display/fixed { room_needed }
@@ -13,7 +13,7 @@ import ./display/page { can_begin, page_of, rest_of, room_after, row_count_of, w
 import ./display/pager { Pager }
 import ./display/wrap
 import ./protocol/history { History }
-import ./protocol/line_editor { Input, LineEditor }
+import ./protocol/line_editor { Input, LineEditor, is_clean }
 import ./protocol/negotiation { Client, Height, Negotiation, answer_to, max_window_size }
 import ./protocol/wire { Decoder, Verb, go_ahead, iac }
 
@@ -28,6 +28,8 @@ pub type Session {
   prompt: List<Cell> = [],
   cursor: Cursor = :on_empty_row,
 }
+  // So a repeated command is as safe for the game as any other.
+  claim if @history.last is some(command) { command.size <= @editor.max_size and is_clean(command) }
 
 // Where the cursor is on the player's screen.
 type Cursor =
@@ -54,7 +56,7 @@ const more_prompt: List<Cell> = parse("\u{1b}[7m[Enter: more, q: stop]\u{1b}[0m 
 // counts as the three of the U+FFFD that replaces it, so no command is ever longer than that. In a
 // hidden line it counts as one, and is never replaced.
 export fn Session.new(max_command_size: Size) -> Session {
-  claim result.editor.max_size == max_command_size
+  claim result.editor.max_size == max_command_size and not result.history.is_on
 
   var outbox = List<u8>()
   negotiation = Negotiation.start(edit outbox)
@@ -268,7 +270,12 @@ export fn Session.hide_input(edit self, is_hidden: Bool) {
 // `interrupt` would. If there's none, the line is returned as typed. Blank lines, refused lines,
 // lines for the pager and `!` itself don't count as the last command. A hidden line doesn't either,
 // and is returned as typed even if it's `!`.
-export fn Session.set_repeating(edit self, is_on: Bool) { @history.set_on(is_on) }
+export fn Session.set_repeating(edit self, is_on: Bool) {
+  claim @history.is_on == is_on and @history.last == if is_on { old @history.last } else { none }
+  claim self == Session { ..old self, history: @history }
+
+  @history.set_on(is_on)
+}
 
 // Draws the prompt, unless it's already showing. Call this at the end of each turn of the game, so
 // that a run of messages is followed by one prompt.
@@ -338,6 +345,8 @@ fn Session.receive_byte(edit self, byte: u8) -> Input? {
   spec before = old self
   spec is_enter = before.decoder.state == :typing and before.editor.is_ended_by(byte)
   spec entered = before.editor.line()
+  spec is_for_game =
+    is_enter and not (before.is_paused() and (is_quit(entered) or is_blank(entered)))
   spec text = before.pager.held()
   spec echoed = before.outbox + if before.client().is_input_hidden { "\r\n" } else { "" }
 
@@ -371,13 +380,30 @@ fn Session.receive_byte(edit self, byte: u8) -> Input? {
       and @pager.rows_used == row_count_of(text, @client().width, room_after(0, @page_rows()))
   }
 
-  // Any other line reaches the game. It begins a screenful, and sets all the paused text aside.
-  claim if is_enter and not (before.is_paused() and (is_quit(entered) or is_blank(entered))) {
-    result == some(entered)
-      and @outbox == echoed
-      and @pager.newer().is_empty()
-      and @pager.older() == text
-      and @pager.rows_used == 0
+  // Any other line sets all the paused text aside.
+  claim if is_for_game { @pager.newer().is_empty() and @pager.older() == text }
+
+  // It reaches the game as it is, and begins a screenful.
+  claim if is_for_game and before.command_to_repeat() is none {
+    result == some(entered) and @outbox == echoed and @pager.rows_used == 0
+  }
+
+  // But for `!` the game gets the last command, and the screenful begins with all of that.
+  claim if is_enter and before.command_to_repeat() is some(command) {
+    spec shown = read_message(command, :as_written)
+    is_for_game
+      and result == some(:command(command))
+      and @outbox == echoed + whole_of(shown, @client())
+      and @pager.rows_used == min(rows_of(shown, @client().width).size, max_window_size)
+  }
+
+  // Only a command that reaches the game while repeating is on can become the last command.
+  spec counts = not before.editor.is_secret and not is_blank(entered) and not is_repeat(entered)
+  claim @history.is_on == before.history.is_on
+  claim if is_for_game and @history.is_on and counts and entered is :command(command) {
+    @history.last == some(command)
+  } else {
+    @history.last == before.history.last
   }
 
   claim if is_enter {
@@ -388,6 +414,7 @@ fn Session.receive_byte(edit self, byte: u8) -> Input? {
   }
 
   claim @prompt == before.prompt and @editor.is_hiding == before.editor.is_hiding
+  claim before.editor.is_secret or not @editor.is_secret
   claim @editor.max_size == before.editor.max_size
   claim if result is some(input) { fits(input, @editor.max_size) }
 
@@ -448,6 +475,8 @@ fn Session.type_key(edit self, key: u8) -> Input? {
 
 // Returns what the game gets for a line.
 fn Session.repeat_or_remember(edit self, take input: Input) -> Input {
+  proved require if input is :command(line) { line.size <= @editor.max_size and is_clean(line) }
+
   command = @history.recall(input) else {
     @history.remember(input)
     return input
@@ -582,6 +611,14 @@ spec fn is_quit(input: Input) -> Bool {
 }
 
 spec fn is_blank(input: Input) -> Bool { input is :command(line) and line.is_blank() }
+
+// Only proofs call these two, so that a slip in History can't change its claims too.
+fn is_repeat(input: Input) -> Bool { input is :command(line) and line.trim() == "!" }
+
+// The command that Enter would repeat now, if any.
+fn Session.command_to_repeat(self) -> Text? {
+  if is_repeat(@editor.line()) and not @editor.is_secret { @history.last } else { none }
+}
 
 spec data Received { session: Session, inputs: List<Input> }
 

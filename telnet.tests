@@ -757,6 +757,21 @@ test "a repeated command is wrapped, and has no color" {
   expect session.shown() == "say hello|there all|> $"
 }
 
+test "a repeated command is shown with all of its characters, whatever was typed" (
+  width: Columns,
+  text: Text,
+  noise: List<u8>,
+) {
+  keys = concat([text, noise, " x龍"]).filter(key => is_in_line(key))
+  var session = Session.new(3 * keys.size)
+  session.set_repeating(true)
+  inputs = session.receive(concat([window_size(width, 5), keys, "\r\n"]))
+  [:command(command)] = inputs else panic("the line didn't reach the game")
+  _ = session.flush()
+  expect session.enter("!") == inputs
+  expect session.output().replace("\r\n", "").replace(" ", "") == command.replace(" ", "").bytes
+}
+
 test "a repeated command counts toward the screenful, and the pager's q isn't a command" {
   var session = repeating()
   _ = session.enter("read")

@@ -70,8 +70,16 @@ pub fn enter_shows_no_secret(take one: Session, take other: Session, byte: u8) -
   claim result
 
   if one.has_line_for_pager() or other.has_line_for_pager() { return proof_only(true) }
+  prove one.command_to_repeat() == other.command_to_repeat()
+  spec echoed = one.outbox + if one.client().is_input_hidden { "\r\n" } else { "" }
+  repeated = read_message(one.command_to_repeat() else "", :as_written)
   _ = one.receive([byte])
   _ = other.receive([byte])
+  prove one.history == other.history
+  prove one.outbox == echoed + whole_of(repeated, one.client())
+  prove other.outbox == echoed + whole_of(repeated, one.client())
+  prove one.outbox == other.outbox
+  prove one.pager.rows_used == other.pager.rows_used
   if not one.has_room_of(other) { return proof_only(false) }
   proof_only(one.differs_only_in_secret(other))
 }
@@ -116,6 +124,19 @@ pub fn set_prompt_shows_no_secret(
 
   one.set_prompt(text)
   other.set_prompt(text)
+  proof_only(one.differs_only_in_secret(other))
+}
+
+pub fn set_repeating_shows_no_secret(
+  take one: Session,
+  take other: Session,
+  is_on: Bool,
+) -> ProofOnly<Bool> {
+  proved require one.differs_only_in_secret(other)
+  claim result
+
+  one.set_repeating(is_on)
+  other.set_repeating(is_on)
   proof_only(one.differs_only_in_secret(other))
 }
 

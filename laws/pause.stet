@@ -3,8 +3,9 @@
 
 part of telnet
 
-// Whatever is paused, the answer to a line gets a whole page, and nothing else is shown. The rest
-// of the answer then comes first, and all the older text is still there behind it.
+// Whatever is paused, the answer to a line gets a whole page, apart from the rows of a repeated
+// command, and nothing else is shown. The rest of the answer then comes first, and all the older
+// text is still there behind it.
 pub fn an_answer_never_waits_behind_older_text(
   take session: Session,
   layout: Layout,
@@ -15,14 +16,22 @@ pub fn an_answer_never_waits_behind_older_text(
 
   spec older = session.pager.held()
   spec echoed = session.outbox + if session.client().is_input_hidden { "\r\n" } else { "" }
+  repeated = read_message(session.command_to_repeat() else "", :as_written)
   answer = read_message(text, layout)
   inputs = session.receive("\r")
+  prove session.outbox == echoed + whole_of(repeated, session.client())
+  prove session.pager.rows_used
+    == min(rows_of(repeated, session.client().width).size, max_window_size)
+  prove inputs.size == 1 and session.pager.newer().is_empty() and session.pager.older() == older
+  prove session.cursor == :on_empty_row
   page_rows = session.page_rows()
-  spec room = room_after(0, page_rows)
+  spec room =
+    room_after(min(rows_of(repeated, session.client().width).size, max_window_size), page_rows)
   session.write_as(layout, text)
   proof_only(
     inputs.size == 1
-      and session.outbox == echoed + page_of(answer, session.client(), room)
+      and session.outbox
+        == echoed + whole_of(repeated, session.client()) + page_of(answer, session.client(), room)
       and session.pager.held() == rest_of(answer, session.client().width, room) + older
   )
 }

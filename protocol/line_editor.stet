@@ -118,7 +118,7 @@ pub fn LineEditor.line(self) -> Input {
   if text.size > @max_size { :too_long } else { :command(text) }
 }
 
-spec fn is_clean(text: [u8]) -> Bool {
+pub spec fn is_clean(text: [u8]) -> Bool {
   every byte in text { byte >= ' ' and byte != delete and byte != 255 }
 }
 
