@@ -77,7 +77,6 @@ pub fn enter_shows_no_secret(take one: Session, take other: Session, byte: u8) -
   _ = other.receive([byte])
   prove one.history == other.history
   prove one.outbox == echoed + whole_of(repeated, one.client())
-  prove other.outbox == echoed + whole_of(repeated, one.client())
   prove one.outbox == other.outbox
   prove one.pager.rows_used == other.pager.rows_used
   if not one.has_room_of(other) { return proof_only(false) }

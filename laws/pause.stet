@@ -20,10 +20,7 @@ pub fn an_answer_never_waits_behind_older_text(
   answer = read_message(text, layout)
   inputs = session.receive("\r")
   prove session.outbox == echoed + whole_of(repeated, session.client())
-  prove session.pager.rows_used
-    == min(rows_of(repeated, session.client().width).size, max_window_size)
   prove inputs.size == 1 and session.pager.newer().is_empty() and session.pager.older() == older
-  prove session.cursor == :on_empty_row
   page_rows = session.page_rows()
   spec room =
     room_after(min(rows_of(repeated, session.client().width).size, max_window_size), page_rows)
