@@ -6,7 +6,7 @@ The Telnet layer of a multiplayer text game, as a library for C. Your server kee
     cc -O2 -iquote dist/c hosts/c/server.c dist/c/libtelnet.a -pthread -o dist/server
     dist/server 4000
 
-Connect a Telnet or MUD client to port 4000 on the loopback address, and try `look`, `map`, `read` and `say hello`. The server stops after an hour.
+Connect a Telnet or MUD client to port 4000 on the loopback address, and try `look`, `map`, `read`, `say hello` and `!`. The server stops after an hour.
 
 ## Use it
 Keep a `telnet_Session` for each connection. This program plays one turn, and builds as the server does.
@@ -49,6 +49,7 @@ int main(void) {
 | `write_as`, `interrupt_as` | Do the same, in the layout that you give |
 | `set_prompt`, `show_prompt` | Set the prompt, and draw it at the end of a turn if it isn't showing |
 | `hide_input` | Asks the client to hide typing, for a password |
+| `set_repeating` | Lets `!` repeat the last command, or stops that |
 | `output`, `mark_sent` | Give the bytes for the socket, and remove those that it took |
 | `client`, `is_negotiating` | Say what the client has agreed to, and whether answers are still to come |
 | `paused_size` | Says how many characters are paused in all. Prose is counted after its lines are joined. Each takes 20 bytes |
@@ -89,6 +90,23 @@ sale:
 
 Paused text keeps its layout, and each row is laid out for the window as it is when the row is sent. NOTES.md has the finer rules.
 
+## Repeating a command
+Repeating is off at first. Turn it on for each player who should have it:
+```c
+telnet_Session_set_repeating(&session, true);
+```
+When the player enters just `!`, with or without spaces around it, `receive` returns their last command in its place. It also shows them that command at once, as `interrupt` would, so your game has nothing more to do:
+```text
+> kill rat
+You miss.
+> !
+kill rat
+The rat dies.
+```
+The last command is the latest line that reached the game as a command while repeating was on. Blank lines, refused lines, lines for the pager and `!` itself don't count, and turning repeating off forgets it. If there's none, you get the `!` as typed. During a pause, a repeated command always goes to the game, even if it's `q`.
+
+Hidden lines are left out of all this. So `!` never shows a hidden password, and a hidden `!` reaches you as typed.
+
 ## Limits
 - **A sentence's line that happens to begin like an item is an item.** In prose, "He counted to\n10. Then he ran." has one. Break the line somewhere else.
 - **What's cut off a fixed line is never shown,** even if the window grows afterward.
@@ -98,6 +116,8 @@ Paused text keeps its layout, and each row is laid out for the window as it is w
 - **A blank line turns the page as soon as it's received.** If it comes before you've answered a command, as in the same packet, your answer waits behind the paused text.
 - **An idle player's text is paused.** After a screenful of chat or changed prompts with no Enter, `write` shows only the pager's prompt.
 - **A password has to be UTF-8.** A line that isn't, and any of which was hidden, is refused whole as `not_utf8`, which carries no text. Explain that and ask again, as hosts/c/server.c does. It's `too_long` instead only if more bytes than the limit were typed. In other lines, a byte that isn't UTF-8 becomes U+FFFD. That includes a password that arrives before you call `hide_input`, as in one packet with the name, so refuse a password that has U+FFFD in it too.
+- **A password that arrives before you call `hide_input` isn't hidden, so `!` can show it.** That happens if it's in one packet with the name. So while a line could make you ask for a password, pass the bytes to `receive` one at a time, as hosts/c/server.c does, or keep repeating off.
+- **Each `!` costs as much as the command that it repeats,** both in what `receive` returns and in the output. A packet of 1,024 bytes can hold 512 of them, so keep your reads small if you allow very long commands.
 - **Clients show their own typing.** The library only offers to echo in order to hide a password, and otherwise refuses. So a row can be joined to keys that were typed while it was on its way, or to a password that a client shows with no prompt before it. Call `show_prompt` before you send the output, or the next message can also be joined to keys that arrive together with an option request.
 - **A request about echo is never repeated,** as RFC 1143 says. A client that hides typing without saying so is never told to stop, and one that stops without saying so shows the next password. `client` says what it has agreed to. If you stop hiding before anything has been typed, what's typed next may be redrawn, even if the client is still hiding it.
 - **A subnegotiation is never given up on,** so that none of it can get into a command. A client that doesn't double the 255 in a height of 255 is unheard until it sends another size, and a width of 255 that's sent that way is ignored.
@@ -107,7 +127,7 @@ Paused text keeps its layout, and each row is laid out for the window as it is w
 ## What's proved
 Each call's claims are above its code, and the rules that span several calls are in laws/ and proved.stet. `stet prove --list-claims` lists them all.
 
-- **Negotiation doesn't loop.** A request for an option's current setting gets no reply, and a request for a change gets an answer. Whatever a client sends, it gets at most 4,000 bytes of replies between the game's calls, including the questions about its terminal's name. That leaves out our refusals, so a client that answers each no by asking again is refused each time. `hide_input` sends at most one request. The opening questions, and that typing is shown again afterward, are only tested.
+- **Negotiation doesn't loop.** A request for an option's current setting gets no reply, and a request for a change gets an answer. Whatever a client sends, it gets at most 4,000 bytes of replies between the game's calls, including the questions about its terminal's name. That leaves out the rows that follow Enter, such as a repeated command. It also leaves out our refusals, so a client that answers each no by asking again is refused each time. `hide_input` sends at most one request. The opening questions, and that typing is shown again afterward, are only tested.
 - **Negotiation never gets into a command.** No option request, keepalive or well-formed subnegotiation, of any length, ends or changes the line that's being typed. It makes no difference where the network splits the stream, unless the game makes a call in between. A command has no ASCII control character and no byte 255, and is never longer than the limit that you set. Erasing never eats the next character. That a command has just what was typed, after erasing and arrow keys, is only tested, and so is a damaged subnegotiation.
 - **A row fits its window,** in every layout, and in messages, interruptions and prompts alike, by the character widths of Stet's `unicode` package. Text with no layout is only wrapped. Wrapping skips only spaces and line breaks, and keeps empty lines. It only splits a word that fills a row by itself, and never breaks where a later word would have fitted. That a message begins at the left edge is only tested, and so is picking the window's size out of the stream.
 - **Prose shows every word once, in order and in its colors.** Joining lines never loses a word, splits one or runs two together, and the rows have every character of them. No row ends where its paragraph's next word would have fitted, and a word is only split if it fills the room on its row. Which lines are items or are joined, what margin each paragraph has, and the colors of its spaces are only tested.
@@ -115,15 +135,16 @@ Each call's claims are above its code, and the rules that span several calls are
 - **Color codes take up no width.** No escape or other control character but LF is left in the text that's measured. Plain ASCII is kept as it is. Reading the codes, tabs and other characters is only tested.
 - **A client only gets styles that it can show,** in messages, interruptions and prompts alike. Where 16 colors would make text match its background, it's made bold, which most such clients show as brighter. Working out its colors from its names, choosing the nearest color and spelling the code are only tested.
 - **Paused text resumes exactly where it stopped.** In any layout, `write` and `write_as` send as many rows as the page has room for, and pause the rest. A page only ends early before a fixed message that it hasn't room for, and that fits on a page by itself. They never change or show text that's already paused. A line of `q` drops all of that, and a blank line sends the next page, of at least one row. Any other line leaves it all paused, and no other byte and no other call touches it. If the window and colors stay the same, the pages add up to the very bytes that the text would have been without a pause. An answer that goes ahead of it doesn't change its rows, whatever their layouts.
-- **An answer never waits behind older text.** After any line that goes to the game, and until a blank line turns the page, what's written goes ahead of all that was paused before it, in the order written. It's shown at once, as far as the page has room, which for a fixed message that fits on a page is all or none.
+- **An answer never waits behind older text.** After any line that goes to the game, and until a blank line turns the page, what's written goes ahead of all that was paused before it, in the order written. It's shown at once, as far as the page has room after any repeated command, which for a fixed message that fits on a page is all or none.
 - **An interruption is sent whole, and counts toward the screenful.** The next `show_prompt` then draws the prompt, or during a pause the pager's. A page leaves room for either, unless the window is too small. How many rows an old prompt and the player's typing still take up is only tested.
-- **A password is never sent back.** Whichever line is entered after `hide_input`, the session and its output are the same afterward. While it's half typed, no call's output depends on it. There are two exceptions. During a pause, a blank line or `q` is still for the pager. And if hiding stops before anything has been typed, the line isn't secret. The proof doesn't cover timing, or what the game does with the line.
+- **After `!`, the game gets the last command once, and that command is all that's shown.** It's sent whole, as an interruption is, counts toward the screenful and leaves all paused text paused. Which line is the last command is proved too, as it's described under "Repeating a command". Any line that's hidden or isn't just `!` gives the game and the player the same as with repeating off. As in any message, that characters other than ASCII are shown as they are is only tested.
+- **A password is never sent back.** Whichever line is entered after `hide_input`, the session and its output are the same afterward, whether or not repeating is on. While it's half typed, no call's output depends on it. There are two exceptions. During a pause, a blank line or `q` is still for the pager. And if hiding stops before anything has been typed, the line isn't secret. The proof doesn't cover timing, or what the game does with the line.
 - **No byte of a password is replaced.** A hidden line that reaches the game as text was UTF-8, and keeps all of its characters but those that are unsafe to print, such as controls and marks of direction. It's only refused if it's too long or isn't UTF-8. As in any line, what erasing, tabs and arrow keys do to it first is only tested.
 - **No input makes the library panic or run forever.** What it keeps of a line, a subnegotiation and a terminal's names is limited, but its output and paused text aren't. The process still ends if it runs out of memory. Sizes and layouts from C are checked on every call, and an impossible one ends it too, as when more bytes are marked as sent than there are.
 
 ## What's tested
-tests/screen.tests plays the calls in any order against a screen of its own, and checks the width, colors, page height, order of the text, prompt and password as a player would see them. tests/pause.tests compares every byte that's sent during a pause with a plain list of rows. tests/layout.tests does the same for prose and maps, in color and in a window that changes, with a plain model of their rules. Other tests negotiate with a client that acknowledges everything.
+tests/screen.tests plays the calls in any order against a screen of its own, and checks the width, colors, page height, order of the text, prompt and password as a player would see them. tests/pause.tests compares every byte that's sent during a pause or after `!` with a plain list of rows. tests/layout.tests does the same for prose and maps, in color and in a window that changes, with a plain model of their rules. Other tests negotiate with a client that acknowledges everything.
 
 test/every_call.sh proves that no method but `receive`, `write` and `write_as` changes paused text, including any that's added later. It does so on a copy of the source, since the header would call a claim of that form unproved.
 
-test/hosts.sh makes a release, and fails if the header calls any claim unproved or weak. It checks the library from C with 4 MB messages in each layout, commands at each of their pages, and random bytes, and plays the example server over sockets. Nothing is proved about the C code. curl's Telnet client has been tried by hand, but no real MUD client has.
+test/hosts.sh makes a release, and fails if the header calls any claim unproved or weak. It checks the library from C with 4 MB messages in each layout, commands at each of their pages, a repeated command of 4 MB, half a million repeats in one packet, and random bytes, and plays the example server over sockets. Nothing is proved about the C code. curl's Telnet client has been tried by hand, but no real MUD client has.
