@@ -252,7 +252,7 @@ export fn Session.set_prompt(edit self, text: [u8]) {
 // isn't UTF-8 will be reported as `not_utf8`.
 export fn Session.hide_input(edit self, is_hidden: Bool) {
   claim @editor.is_hiding == is_hidden and @pager == old @pager
-  claim @editor.max_size == old @editor.max_size
+  claim @editor.max_size == old @editor.max_size and @history == old @history
 
   // The output that's waiting is kept, and all that's added is an offer to echo, or its withdrawal.
   claim @outbox == old @outbox or @outbox == old @outbox + answer_to(:do, 1, is_hidden)
@@ -589,7 +589,10 @@ fn Session.prompt_rows(self, prompt: [Cell]) -> List<Text> {
 
 // Whether all that the client has typed and agreed to is as it was.
 spec fn Session.has_input_of(self, before: Session) -> Bool {
-  @decoder == before.decoder and @negotiation == before.negotiation and @editor == before.editor
+  @decoder == before.decoder
+    and @negotiation == before.negotiation
+    and @editor == before.editor
+    and @history == before.history
 }
 
 spec fn Session.rows_used_after(self, more_rows: Int) -> Int {
