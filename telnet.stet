@@ -397,6 +397,9 @@ fn Session.receive_byte(edit self, byte: u8) -> Input? {
       and @pager.rows_used == min(rows_of(shown, @client().width).size, max_window_size)
   }
 
+  // Whatever the line, paused text is only taken from the front.
+  claim @pager.held().size <= text.size and @pager.held() == text[text.size - @pager.held().size..]
+
   // Only a command that reaches the game while repeating is on can become the last command.
   spec counts = not before.editor.is_secret and not is_blank(entered) and not is_repeat(entered)
   claim @history.is_on == before.history.is_on
