@@ -127,19 +127,29 @@ Hidden lines are left out of all this. So `!` never shows a hidden password, and
 ## What's proved
 Each call's claims are above its code, and the rules that span several calls are in laws/ and proved.stet. `stet prove --list-claims` lists them all.
 
-- **Negotiation doesn't loop.** A request for an option's current setting gets no reply, and a request for a change gets an answer. Whatever a client sends, it gets at most 4,000 bytes of replies between the game's calls, including the questions about its terminal's name. That leaves out the rows that follow Enter, such as a repeated command. It also leaves out our refusals, so a client that answers each no by asking again is refused each time. `hide_input` sends at most one request. The opening questions, and that typing is shown again afterward, are only tested.
-- **Negotiation never gets into a command.** No option request, keepalive or well-formed subnegotiation, of any length, ends or changes the line that's being typed. It makes no difference where the network splits the stream, unless the game makes a call in between. A command has no ASCII control character and no byte 255, and is never longer than the limit that you set. Erasing never eats the next character. That a command has just what was typed, after erasing and arrow keys, is only tested, and so is a damaged subnegotiation.
-- **A row fits its window,** in every layout, and in messages, interruptions and prompts alike, by the character widths of Stet's `unicode` package. Text with no layout is only wrapped. Wrapping skips only spaces and line breaks, and keeps empty lines. It only splits a word that fills a row by itself, and never breaks where a later word would have fitted. That a message begins at the left edge is only tested, and so is picking the window's size out of the stream.
-- **Prose shows every word once, in order and in its colors.** Joining lines never loses a word, splits one or runs two together, and the rows have every character of them. No row ends where its paragraph's next word would have fitted, and a word is only split if it fills the room on its row. Which lines are items or are joined, what margin each paragraph has, and the colors of its spaces are only tested.
-- **A fixed line is one row, with each character in its column.** The row is the start of the line, in its colors. If more than spaces overflows, it has all that fits before the last column, and a mark in that column. Otherwise it has no mark, and only loses spaces that don't fit. That the mark is an unstyled `>` is only tested. A page never ends within a fixed message that fits on a page, whatever comes before or after it.
-- **Color codes take up no width.** No escape or other control character but LF is left in the text that's measured. Plain ASCII is kept as it is. Reading the codes, tabs and other characters is only tested.
-- **A client only gets styles that it can show,** in messages, interruptions and prompts alike. Where 16 colors would make text match its background, it's made bold, which most such clients show as brighter. Working out its colors from its names, choosing the nearest color and spelling the code are only tested.
-- **Paused text resumes exactly where it stopped.** In any layout, `write` and `write_as` send as many rows as the page has room for, and pause the rest. A page only ends early before a fixed message that it hasn't room for, and that fits on a page by itself. They never change or show text that's already paused. A line of `q` drops all of that, and a blank line sends the next page, of at least one row. Any other line leaves it all paused, and no other byte and no other call touches it. If the window and colors stay the same, the pages add up to the very bytes that the text would have been without a pause. An answer that goes ahead of it doesn't change its rows, whatever their layouts.
-- **An answer never waits behind older text.** After any line that goes to the game, and until a blank line turns the page, what's written goes ahead of all that was paused before it, in the order written. It's shown at once, as far as the page has room after any repeated command, which for a fixed message that fits on a page is all or none.
+Two jobs are only tested, and several of the rules below rely on them:
+- **Reading your text.** A message or prompt that has only printable ASCII and line breaks is proved to be read as it is. If it has a color code, a tab or any other character, all that's proved is that no control character but LF is left in it. So it's only tested that color codes take up no width, and that the right characters and colors are read. The rules about rows and words start from the text as it was read.
+- **Gathering keys into a line.** It's only tested that a line has just what was typed, after erasing, tabs and arrow keys, and that a line within the limit isn't refused as too long. The rules about commands and passwords start from the line as it was gathered.
+
+These are proved:
+- **Negotiation doesn't loop.** A request for an option's current setting gets no reply, and a request for a change gets an answer. Whatever a client sends, it gets at most 4,000 bytes of replies between the game's calls, including the questions about its terminal's name. That count leaves out the rows that follow Enter, and our refusals, so a client that keeps asking is refused each time. `hide_input` sends at most one request. The opening questions, and that typing is shown again after a password, are only tested.
+- **Negotiation never gets into a command.** No option request, keepalive or well-formed subnegotiation, of any length, ends or changes the line that's being typed. A damaged subnegotiation is only tested. It makes no difference where the network splits the stream, unless the game makes a call in between.
+- **A command is clean.** It has no ASCII control character and no byte 255, and is never longer than the limit that you set. Erasing never eats the ASCII character that follows it.
+- **A row fits its window,** in every layout, and in messages, interruptions and prompts alike. Widths are those of Stet's `unicode` package. That a message begins at the left edge is only tested, and so is picking the window's size out of the stream.
+- **Text with no layout is only wrapped.** Wrapping skips only spaces and line breaks, and keeps empty lines. It only splits a word that fills a row by itself, and never breaks where a later word would have fitted.
+- **Prose shows every word once, in order and in its colors.** Joining lines never loses a word, splits one or runs two together. No row ends where its paragraph's next word would have fitted, and a word is only split if it fills the room on its row. Which lines are items or are joined, what margin each paragraph has, and the colors of its spaces are only tested.
+- **A fixed line is one row, with each character in its column and its colors.** If more than spaces overflows, the row has all that fits before the last column, and a mark in that column. Otherwise it has no mark, and only loses spaces that don't fit. That the mark is an unstyled `>` is only tested.
+- **A fixed message that fits on a page is never split by a pause.** This is only proved for a page that leaves room for any half-typed command as well as the prompt. So a map that nearly fills the window can still be split while the player is typing. That's a bug, and REVIEWS.md has an example.
+- **A client only gets colors that it can show,** in messages, interruptions and prompts alike. If you set two colors for text and its background, and 16 colors would make them the same, the text is made bold, which most such clients show as brighter. That doesn't cover a client's own default colors. Working out what a client can show, choosing the nearest color and spelling the code are only tested.
+- **Paused text resumes exactly where it stopped,** in any layout.
+  - `write` and `write_as` send as many rows as the page has room for, and pause the rest. A page only ends early to keep a fixed message whole. They never change or show text that's already paused.
+  - A blank line sends the next page, of at least one row, and `q` drops all that's paused. No other input and no other call touches it.
+  - If the window and colors stay the same, the pages add up to the very bytes that would have been sent without a pause. An answer that goes ahead of paused text doesn't change that text's rows.
+- **An answer never waits behind older text.** After any line that goes to the game, and until a blank line turns the page, what you write goes ahead of all that was paused before that line, in the order written. As much as the page has room for is shown at once.
 - **An interruption is sent whole, and counts toward the screenful.** The next `show_prompt` then draws the prompt, or during a pause the pager's. A page leaves room for either, unless the window is too small. How many rows an old prompt and the player's typing still take up is only tested.
-- **After `!`, the game gets the last command once, and that command is all that's shown.** It's sent whole, as an interruption is, counts toward the screenful and leaves all paused text paused. Which line is the last command is proved too, as it's described under "Repeating a command". Any line that's hidden or isn't just `!` gives the game and the player the same as with repeating off. As in any message, that characters other than ASCII are shown as they are is only tested.
-- **A password is never sent back.** Whichever line is entered after `hide_input`, the session and its output are the same afterward, whether or not repeating is on. While it's half typed, no call's output depends on it. There are two exceptions. During a pause, a blank line or `q` is still for the pager. And if hiding stops before anything has been typed, the line isn't secret. The proof doesn't cover timing, or what the game does with the line.
-- **No byte of a password is replaced.** A hidden line that reaches the game as text was UTF-8, and keeps all of its characters but those that are unsafe to print, such as controls and marks of direction. It's only refused if it's too long or isn't UTF-8. As in any line, what erasing, tabs and arrow keys do to it first is only tested.
+- **After `!`, the game gets the last command once, and that command is all that's shown.** It's sent as an interruption is, and paused text stays paused. Which line is the last command is proved too, as "Repeating a command" describes it. A line that's hidden, or isn't just `!`, gives the game and the player the same as with repeating off.
+- **A hidden password is never sent back,** even by `!`. Nothing that's sent depends on a hidden line, while it's typed or afterward, except that during a pause a blank line or `q` is still for the pager. That doesn't cover a line that arrives before you call `hide_input`, or that's begun after you stop hiding. Nor does it cover timing, or what the game does with the line.
+- **No byte of a password is replaced.** A hidden line that isn't UTF-8 never reaches the game as text. One that does reach it keeps all of its characters but those that are unsafe to print, such as controls and marks of direction.
 - **No input makes the library panic or run forever.** What it keeps of a line, a subnegotiation and a terminal's names is limited, but its output and paused text aren't. The process still ends if it runs out of memory. Sizes and layouts from C are checked on every call, and an impossible one ends it too, as when more bytes are marked as sent than there are.
 
 ## What's tested
