@@ -49,6 +49,22 @@ test "erasing a character forgets half of a key's code" {
   expect session.receive(concat(["x\u{1b}", [255, 247], "Open\n"])) == [:command("Open")]
 }
 
+test "a key is left out of a command, and the typing after it is kept" {
+  key = each("[8$", "[23$", "[[A", "[[E", "[8~", "[1;2F")
+  var session = connected(40, 5, each("dumb", "rxvt", "linux")), inputs = List<Input>()
+  for packet in "bid 1\u{1b}{key}00\r\n\u{1b}{key}ne\r\npay 5$\r\n".bytes.chunks(each(1, 100)) {
+    inputs.append(session.receive(packet))
+  }
+
+  expect inputs == [:command("bid 100"), :command("ne"), :command("pay 5$")]
+}
+
+test "a key doesn't cut a password short" {
+  var session = connected(40, 5)
+  session.hide_input(true)
+  expect session.receive("ab\u{1b}[3$1234\r\n") == [:command("ab1234")]
+}
+
 test "a command may be just as long as the limit" {
   var session = Session.new(5)
   expect session.receive("north\nnorths\n") == [:command("north"), :too_long]
