@@ -30,7 +30,8 @@
 - A client may turn each option on unasked 100 times in a connection, and is then refused. Otherwise one that turns an option off and on before we've answered could go round forever.
 - All text is UTF-8 in both directions, whatever the client. A byte that isn't becomes U+FFFD, unless it's in a hidden line.
 - A line ends at CR LF, CR NUL, CR or LF. Its spaces are kept, and a tab becomes a space.
-- Backspace, Delete, Ctrl-U and Telnet's erase and interrupt commands edit the line. Other control characters and arrow keys are left out.
+- Backspace, Delete, Ctrl-U and Telnet's erase and interrupt commands edit the line. Other control characters are left out, and so are keys such as arrows.
+- Whatever the terminal's name, `ESC [` with one or more digits and then `$` is a whole key, and so are `ESC [ [ A` to `ESC [ [ E`. The typing after a key is kept.
 - A line that's too long is refused whole, and never cut short. A byte that isn't UTF-8 counts as three, or as one in a hidden line.
 - Repeating is off at first, and turning it off forgets the last command. That's the latest line that reached the game as a command while it was on, apart from hidden lines, blank ones and `!` itself. So a `q` counts, unless it was for the pager.
 - A line of only Unicode spaces is blank, for repeating as for the pager. But only ordinary spaces and tabs may stand around `!`, as around `q`. They count toward the limit on a line.

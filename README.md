@@ -122,7 +122,8 @@ Hidden lines are left out of all this. So `!` never shows a hidden password, and
 - **A request about echo is never repeated,** as RFC 1143 says. A client that hides typing without saying so is never told to stop, and one that stops without saying so shows the next password. `client` says what it has agreed to. If you stop hiding before anything has been typed, what's typed next may be redrawn, even if the client is still hiding it.
 - **A subnegotiation is never given up on,** so that none of it can get into a command. A client that doesn't double the 255 in a height of 255 is unheard until it sends another size, and a width of 255 that's sent that way is ignored.
 - **A client that asks again whenever it's refused is refused each time,** since Telnet requires an answer.
-- **LF CR counts as two line endings,** and the Linux console's F1 to F5 each leave a letter in the command.
+- **LF CR counts as two line endings** in what a player types.
+- **Some keys can't be told from typing.** A VT52's arrow keys each leave a letter in the command, so Up and `look` give `Alook`. Escape pressed before `O` or `[` is taken for the start of a key, so Escape and `Open door` give `en door`.
 
 ## What's proved
 Each call's claims are above its code, and the rules that span several calls are in laws/ and proved.stet. `stet prove --list-claims` lists them all.

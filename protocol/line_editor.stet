@@ -11,7 +11,15 @@ pub type Input =
   | not_utf8
 
 // Where we are in the escape code that a key such as an arrow sends.
-type KeyCode = outside | after_escape | inside
+type KeyCode =
+  | outside
+  | after_escape
+  | after_bracket
+  // Only digits have followed ESC [, so rxvt may end the key with `$`.
+  | in_number
+  // The Linux console's F1 to F5 are ESC [ [ and a letter.
+  | after_two_brackets
+  | inside
 
 pub type LineEditor {
   pub readonly max_size: Size,
@@ -174,9 +182,14 @@ fn LineEditor.keep(edit self, byte: u8) {
 fn LineEditor.skips_as_key_code(edit self, byte: u8) -> Bool {
   (next, is_skipped): (KeyCode, Bool) = match @key_code {
     _ if byte == escape => (:after_escape, true)
-    :after_escape if byte is '[' | 'O' => (:inside, true)
-    :inside if byte is ' '..='?' => (:inside, true)
-    :inside if byte is '@'..='~' => (:outside, true)
+    :after_escape if byte == '[' => (:after_bracket, true)
+    :after_escape if byte == 'O' => (:inside, true)
+    :after_bracket if byte == '[' => (:after_two_brackets, true)
+    :after_two_brackets if byte is 'A'..='E' => (:outside, true)
+    :after_bracket | :in_number if byte.is_digit() => (:in_number, true)
+    :in_number if byte == '$' => (:outside, true)
+    :after_bracket | :in_number | :inside if byte is ' '..='?' => (:inside, true)
+    :after_bracket | :in_number | :inside if byte is '@'..='~' => (:outside, true)
     else => (:outside, false)
   }
 
