@@ -860,6 +860,22 @@ test "! never repeats a line if any of it was hidden" {
   expect session.enter("!") == [:command("unlock")] and session.shown() == "unlock|> $"
 }
 
+test "! doesn't repeat a password that came in one packet with the name" {
+  var session = repeating()
+  expect session.receive("Ann\r\nsecret\r\n") == [:command("Ann"), :command("secret")]
+  session.hide_input(true)
+  _ = session.receive(each<List<u8>>([], do_echo))
+  session.hide_input(false)
+  _ = session.receive(dont_echo)
+  _ = session.flush()
+  expect session.enter("!") == [:command("!")] and session.output() == []
+
+  // Repeating is still on, and asking to show input forgets nothing.
+  _ = session.enter("look")
+  session.hide_input(false)
+  expect session.enter("!") == [:command("look")]
+}
+
 test "a password of ! reaches the game as typed" {
   var session = repeating()
   _ = session.enter("Ann")

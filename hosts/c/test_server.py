@@ -148,6 +148,11 @@ class ServerTest(unittest.TestCase):
     def test_a_password_is_not_repeated(self):
         self.assertEqual(rows(self.join("Ann", 80, 24, b"dumb").enter("!")), ["Ann", HELP, "> "])
 
+    def test_a_player_named_quit_stays_connected(self):
+        player = self.join("quit", 80, 24, b"dumb")
+        self.assertEqual(rows(player.enter("!")), [HELP, "> "])
+        self.assertEqual(rows(player.enter("look"))[0], "The Lantern Room")
+
     def test_a_password_that_comes_with_the_name_is_not_repeated(self):
         with socket.create_connection(("127.0.0.1", self.port), timeout=20) as raw, raw.makefile("rb") as text:
             raw.sendall(b"Cy\r\nxyzzy\r\n!\r\nmap\r\n!\r\nquit\r\n")
