@@ -17,15 +17,32 @@ pub fn a_password_leaves_no_trace(start: Session, first: [u8], second: [u8]) -> 
   is_for_pager or one == other
 }
 
+// Nor does a line that arrives before the game asks to hide input, since it may be the password.
+// The exceptions are lines that the library has already acted on: `!`, and those for the pager.
+pub fn a_line_before_hiding_leaves_no_trace(start: Session, first: [u8], second: [u8]) -> Bool {
+  require start.decoder.state == :typing
+  require first.all(key => is_in_line(key)), second.all(key => is_in_line(key))
+  claim result
+
+  var one = after_typing(start, first), other = after_typing(start, second)
+  if one.has_line_for_pager() or other.has_line_for_pager() { return true }
+  if is_repeat(one.editor.line()) or is_repeat(other.editor.line()) { return true }
+
+  _ = one.receive("\r")
+  _ = other.receive("\r")
+  one.hide_input(true)
+  other.hide_input(true)
+  one == other
+}
+
 fn after_typing(start: Session, keys: [u8]) -> Session {
-  proved require start.editor.is_hiding, start.decoder.state == :typing
-  proved require keys.all(key => is_in_line(key))
-  claim result == Session { ..start, editor: result.editor }
+  proved require start.decoder.state == :typing, keys.all(key => is_in_line(key))
+  claim result == Session { ..start, editor: result.editor, cursor: result.cursor }
   claim result.editor.after_line('\r') == start.editor.after_line('\r')
 
   var session = copy start
   for key in keys {
-    invariant session == Session { ..start, editor: session.editor }
+    invariant session == Session { ..start, editor: session.editor, cursor: session.cursor }
 
     _ = session.receive([key])
   }
