@@ -1,8 +1,5 @@
 # Notes
 
-## Open questions
-- Is it right that repeating leaves hidden lines out? Its ticket doesn't mention them. Read to the letter, `!` after signing in would show the password, and a password of `!` would reach the game as the player's name. Rule 7 forbids the first, and the proved rule that a password has the characters that were typed forbids the second. So we keep both, as rule 16.
-
 ## Rules that must always hold
 1. Negotiation never loops. A request for the current setting gets no reply.
 2. Negotiation bytes never appear in a command, however the network splits them.
@@ -20,6 +17,7 @@
 14. The command that I'm shown after `!` is the one that the game gets, and the game gets it once.
 15. Repeating never changes a line that isn't just `!`.
 16. If any of a line was hidden, it never becomes the last command, and it's never replaced by the last command, even if it's just `!`.
+17. Once the game has asked to hide input, `!` never shows or repeats a line that was received before then.
 
 ## Other rules
 - A client that gives no window size, or a size of 0, gets 80 columns and 24 rows. A width of 1 counts as 2.
@@ -34,6 +32,7 @@
 - Whatever the terminal's name, `ESC [` with one or more digits and then `$` is a whole key, and so are `ESC [ [ A` to `ESC [ [ E`. The typing after a key is kept.
 - A line that's too long is refused whole, and never cut short. A byte that isn't UTF-8 counts as three, or as one in a hidden line.
 - Repeating is off at first, and turning it off forgets the last command. That's the latest line that reached the game as a command while it was on, apart from hidden lines, blank ones and `!` itself. So a `q` counts, unless it was for the pager.
+- Each request to hide input forgets the last command, whether or not the client agrees, and repeating stays on. Asking to show input forgets nothing.
 - A line of only Unicode spaces is blank, for repeating as for the pager. But only ordinary spaces and tabs may stand around `!`, as around `q`. They count toward the limit on a line.
 - A subnegotiation lasts until IAC SE. It's ignored if it's damaged, or longer than 64 bytes.
 - In outgoing text, tabs stop at every 8th column, and other control characters and escape codes are left out.

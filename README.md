@@ -48,7 +48,7 @@ int main(void) {
 | `interrupt` | Shows a message at once, even during a pause. Use it for chat and attacks |
 | `write_as`, `interrupt_as` | Do the same, in the layout that you give |
 | `set_prompt`, `show_prompt` | Set the prompt, and draw it at the end of a turn if it isn't showing |
-| `hide_input` | Asks the client to hide typing, for a password |
+| `hide_input` | Asks the client to hide typing, for a password, and forgets the last command |
 | `set_repeating` | Lets `!` repeat the last command, or stops that |
 | `output`, `mark_sent` | Give the bytes for the socket, and remove those that it took |
 | `client`, `is_negotiating` | Say what the client has agreed to, and whether answers are still to come |
@@ -105,7 +105,7 @@ The rat dies.
 ```
 The last command is the latest line that reached the game as a command while repeating was on. Blank lines, refused lines, lines for the pager and `!` itself don't count, and turning repeating off forgets it. If there's none, you get the `!` as typed. During a pause, a repeated command always goes to the game, even if it's `q`.
 
-Hidden lines are left out of all this. So `!` never shows a hidden password, and a hidden `!` reaches you as typed.
+Hidden lines are left out of all this. So `!` never shows a hidden password, and a hidden `!` reaches you as typed. Each request to hide input also forgets the last command, whether or not the client agrees, so a later `!` can't repeat the player's name, or a password that came with it. Repeating stays on, and asking to show input forgets nothing.
 
 ## Limits
 - **A sentence's line that happens to begin like an item is an item.** In prose, "He counted to\n10. Then he ran." has one. Break the line somewhere else.
@@ -116,7 +116,8 @@ Hidden lines are left out of all this. So `!` never shows a hidden password, and
 - **A blank line turns the page as soon as it's received.** If it comes before you've answered a command, as in the same packet, your answer waits behind the paused text.
 - **An idle player's text is paused.** After a screenful of chat or changed prompts with no Enter, `write` shows only the pager's prompt.
 - **A password has to be UTF-8.** A line that isn't, and any of which was hidden, is refused whole as `not_utf8`, which carries no text. Explain that and ask again, as hosts/c/server.c does. It's `too_long` instead only if more bytes than the limit were typed. In other lines, a byte that isn't UTF-8 becomes U+FFFD. That includes a password that arrives before you call `hide_input`, as in one packet with the name, so refuse a password that has U+FFFD in it too.
-- **A password that arrives before you call `hide_input` isn't hidden, so `!` can show it.** That happens if it's in one packet with the name. So while a line could make you ask for a password, pass the bytes to `receive` one at a time, as hosts/c/server.c does, or keep repeating off.
+- **A `!` that's received before you ask to hide input can still show a password.** That happens if the name, the password and the `!` are all in one packet. So while a line could make you ask for a password, pass the bytes to `receive` one at a time, as hosts/c/server.c does, or keep repeating off.
+- **A line that's begun after you stop hiding is an ordinary command,** even if the client is still hiding it, so `!` can show it. Keep hiding until the password has arrived.
 - **Each `!` costs as much as the command that it repeats,** both in what `receive` returns and in the output. A packet of 1,024 bytes can hold 512 of them, so keep your reads small if you allow very long commands.
 - **Clients show their own typing.** The library only offers to echo in order to hide a password, and otherwise refuses. So a row can be joined to keys that were typed while it was on its way, or to a password that a client shows with no prompt before it. Call `show_prompt` before you send the output, or the next message can also be joined to keys that arrive together with an option request.
 - **A request about echo is never repeated,** as RFC 1143 says. A client that hides typing without saying so is never told to stop, and one that stops without saying so shows the next password. `client` says what it has agreed to. If you stop hiding before anything has been typed, what's typed next may be redrawn, even if the client is still hiding it.
@@ -149,7 +150,8 @@ These are proved:
 - **An answer never waits behind older text.** After any line that goes to the game, and until a blank line turns the page, what you write goes ahead of all that was paused before that line, in the order written. As much as the page has room for is shown at once.
 - **An interruption is sent whole, and counts toward the screenful.** The next `show_prompt` then draws the prompt, or during a pause the pager's. A page leaves room for either, unless the window is too small. How many rows an old prompt and the player's typing still take up is only tested.
 - **After `!`, the game gets the last command once, and that command is all that's shown.** It's sent as an interruption is, and paused text stays paused. Which line is the last command is proved too, as "Repeating a command" describes it. A line that's hidden, or isn't just `!`, gives the game and the player the same as with repeating off.
-- **A hidden password is never sent back,** even by `!`. Nothing that's sent depends on a hidden line, while it's typed or afterward, except that during a pause a blank line or `q` is still for the pager. That doesn't cover a line that arrives before you call `hide_input`, or that's begun after you stop hiding. Nor does it cover timing, or what the game does with the line.
+- **A hidden password is never sent back,** even by `!`. Nothing that's sent depends on a hidden line, while it's typed or afterward, except that during a pause a blank line or `q` is still for the pager. That doesn't cover a line that's begun after you stop hiding. Nor does it cover timing, or what the game does with the line.
+- **Asking to hide input forgets the last command.** Nothing that's sent or repeated afterward depends on the line that was entered before, unless that was `!` or for the pager.
 - **No byte of a password is replaced.** A hidden line that isn't UTF-8 never reaches the game as text. One that does reach it keeps all of its characters but those that are unsafe to print, such as controls and marks of direction.
 - **No input makes the library panic or run forever.** What it keeps of a line, a subnegotiation and a terminal's names is limited, but its output and paused text aren't. The process still ends if it runs out of memory. Sizes and layouts from C are checked on every call, and an impossible one ends it too, as when more bytes are marked as sent than there are.
 

@@ -249,10 +249,11 @@ export fn Session.set_prompt(edit self, text: [u8]) {
 
 // Asks the client to stop showing what the player types, as for a password, or to show it again.
 // A client may refuse, and `client` says whether it has agreed. Either way, a hidden line that
-// isn't UTF-8 will be reported as `not_utf8`.
+// isn't UTF-8 will be reported as `not_utf8`, and each request to hide forgets the last command.
 export fn Session.hide_input(edit self, is_hidden: Bool) {
   claim @editor.is_hiding == is_hidden and @pager == old @pager
-  claim @editor.max_size == old @editor.max_size and @history == old @history
+  claim @editor.max_size == old @editor.max_size and @history.is_on == old @history.is_on
+  claim @history.last == if is_hidden { none } else { old @history.last }
 
   // The output that's waiting is kept, and all that's added is an offer to echo, or its withdrawal.
   claim @outbox == old @outbox or @outbox == old @outbox + answer_to(:do, 1, is_hidden)
@@ -261,6 +262,8 @@ export fn Session.hide_input(edit self, is_hidden: Bool) {
   claim if is_hidden and old @negotiation.can_offer_echo() { @outbox != old @outbox }
   claim terminates
 
+  // The password may already have arrived, in one packet with the name.
+  if is_hidden { @history.forget() }
   @editor.hide(is_hidden)
   @negotiation.hide_input(is_hidden, edit @outbox)
 }
@@ -269,7 +272,7 @@ export fn Session.hide_input(edit self, is_hidden: Bool) {
 // it's on, `receive` returns the last command in place of a line that's just `!`, and shows it as
 // `interrupt` would. If there's none, the line is returned as typed. Blank lines, refused lines,
 // lines for the pager and `!` itself don't count as the last command. A hidden line doesn't either,
-// and is returned as typed even if it's `!`.
+// and is returned as typed even if it's `!`. Asking to hide input forgets the last command too.
 export fn Session.set_repeating(edit self, is_on: Bool) {
   claim @history.is_on == is_on and @history.last == if is_on { old @history.last } else { none }
   claim self == Session { ..old self, history: @history }

@@ -835,7 +835,7 @@ test "a repeated command that fills the screen isn't paused, and its answer head
   expect session.enter("") == [] and session.shown() == "What?|L3|> $"
 }
 
-test "repeating is off at first, and only turning it off forgets the last command" {
+test "repeating is off at first, and turning it off forgets the last command" {
   var session = connected(40, 5)
   expect session.enter("look") == [:command("look")] and session.enter("!") == [:command("!")]
   session.set_repeating(true)
@@ -857,7 +857,7 @@ test "! never repeats a line if any of it was hidden" {
   expect session.enter("zzy") == [:command("xyzzy")]
   session.hide_input(false)
   _ = session.flush()
-  expect session.enter("!") == [:command("unlock")] and session.shown() == "unlock|> $"
+  expect session.enter("!") == [:command("!")] and session.shown() == "> $"
 }
 
 test "! doesn't repeat a password that came in one packet with the name" {
@@ -888,10 +888,10 @@ test "a password of ! reaches the game as typed" {
 
 test "a repeated command begins a new row if the client is still hiding Enter" {
   var session = repeating()
-  _ = session.enter("look")
   session.hide_input(true)
   _ = session.receive(do_echo)
   session.hide_input(false)
+  _ = session.enter("look")
   _ = session.flush()
   expect session.enter("!") == [:command("look")] and session.shown() == "|look|> $"
 }

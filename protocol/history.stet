@@ -9,9 +9,11 @@ pub type History { pub readonly is_on: Bool = false, pub readonly last: Text? = 
 pub fn History.new() -> History { History {} }
 
 pub fn History.set_on(edit self, is_on: Bool) {
-  if not is_on { @last = none }
+  if not is_on { @forget() }
   @is_on = is_on
 }
+
+pub fn History.forget(edit self) { @last = none }
 
 // Returns the last command, if there is one and this line asks for it.
 pub fn History.recall(self, input: Input) -> Text? {

@@ -34,7 +34,7 @@ type Model {
   sent: Text = "",
   is_hiding: Bool = true,
   is_repeating: Bool = false,
-  // The commands that have counted since repeating was turned on.
+  // The commands that have counted since repeating was turned on, or the game last asked to hide.
   commands: List<Text> = [],
 }
 
@@ -141,6 +141,7 @@ fn play(height: Height, steps: [Step]) {
       :hide(is_hiding) => {
         session.hide_input(is_hiding)
         model.is_hiding = is_hiding
+        if is_hiding { model.commands.clear() }
       }
     }
 

@@ -192,7 +192,7 @@ static bool read_from(Player *player) {
   if (size <= 0) return size < 0 && should_retry();
 
   // A password may come in one packet with the name. Going a byte at a time lets us hide it before
-  // it's received. Otherwise it would be the last command, and `!` would show it.
+  // it's received. Otherwise a `!` later in that packet would show it.
   ssize_t at = 0;
   for (; at < size && player->stage < PLAYING; at++) receive(player, (telnet_Bytes){packet + at, 1});
   receive(player, (telnet_Bytes){packet + at, size - at});

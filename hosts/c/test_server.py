@@ -146,7 +146,7 @@ class ServerTest(unittest.TestCase):
         self.assertEqual(rows(bob.enter("!")), ["help", HELP, "> "])
 
     def test_a_password_is_not_repeated(self):
-        self.assertEqual(rows(self.join("Ann", 80, 24, b"dumb").enter("!")), ["Ann", HELP, "> "])
+        self.assertEqual(rows(self.join("Ann", 80, 24, b"dumb").enter("!")), [HELP, "> "])
 
     def test_a_player_named_quit_stays_connected(self):
         player = self.join("quit", 80, 24, b"dumb")
