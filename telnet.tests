@@ -534,6 +534,36 @@ test "a fixed answer that has to wait sends nothing, and then heads the next pag
   expect session.receive("\r\n") == [] and session.shown() == "M1|M2|M3|L5|{more}"
 }
 
+const more_with_typing = "[Enter: more, q: stop] say hello|everyone$"
+
+test "a map waits for the next page if a half-typed command leaves it too little room" {
+  var session = playing(40, 5)
+  _ = session.receive("say hello everyone")
+  session.write_as(:fixed, numbered("M", 4))
+  expect session.shown() == "|{more_with_typing}"
+  expect session.receive("\r\n") == [:command("say hello everyone")]
+  session.write("ok")
+  expect session.shown() == "ok|{more}"
+  expect session.receive("\r\n") == [] and session.shown() == "M1|M2|M3|M4|> $"
+}
+
+test "a map that's taller than a page begins at once, even after a half-typed command" {
+  var session = playing(40, 5)
+  _ = session.receive("say hello everyone")
+  session.write_as(:fixed, numbered("M", 5))
+  expect session.shown() == "|M1|M2|{more_with_typing}"
+}
+
+test "a map that waited for typing at the prompt is shown whole once that's erased" {
+  var session = playing(80, 24)
+  _ = session.flush()
+  _ = session.receive("say {"x".repeat(54)}")
+  session.write_as(:fixed, numbered("M", 23))
+  expect not session.shown().has('M')
+  expect session.receive("\u{15}\r\n") == []
+  expect session.shown() == "{numbered("M", 23).replace("\n", "|")}|> $"
+}
+
 test "a list is the same in a message and in an interruption" {
   var session = playing(24, 24)
   list = "For sale:\n  - A long sword of\n    folded steel\n  10. Chain mail, one careful owner\nAsk the\nsmith."
