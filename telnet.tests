@@ -564,6 +564,32 @@ test "a map that waited for typing at the prompt is shown whole once that's eras
   expect session.shown() == "{numbered("M", 23).replace("\n", "|")}|> $"
 }
 
+type Wide = u8 where 23 <= it <= 40
+type Few = Int where 0 <= it <= 3
+
+// The prompts each take one row of these windows, so a page has all the others.
+test "a map that fits on a page comes in one piece, whatever is half typed" (
+  width: Wide,
+  spare_rows: Few,
+  map_rows: Rows,
+  rows_before: Few,
+  word_sizes: List<Rows>,
+  is_prompt_showing: Bool,
+) {
+  var session = playing(width, u8(map_rows + spare_rows + 1))
+  if is_prompt_showing { _ = session.flush() }
+  _ = session.receive(word_sizes.map(size => "x".repeat(size)).join(" "))
+  session.write(numbered("L", rows_before))
+  session.write_as(:fixed, numbered("M", map_rows))
+  var pages: List<Text> = [session.shown()]
+  for _ in 0..4 {
+    _ = session.receive("\u{15}\r\n")
+    pages.push(session.shown())
+  }
+
+  expect pages.map(page => page.count("M")).filter(count => count > 0) == [Int(map_rows)]
+}
+
 test "a list is the same in a message and in an interruption" {
   var session = playing(24, 24)
   list = "For sale:\n  - A long sword of\n    folded steel\n  10. Chain mail, one careful owner\nAsk the\nsmith."

@@ -1,5 +1,5 @@
-// A command is answered during a pause. The function makes the real calls, and returns whether its
-// rule held.
+// What a pause may hold back. Each function makes the real calls, and returns whether its rule
+// held.
 
 part of telnet
 
@@ -30,5 +30,23 @@ pub fn an_answer_never_waits_behind_older_text(
       and session.outbox
         == echoed + whole_of(repeated, session.client()) + page_of(answer, session.client(), room)
       and session.pager.held() == rest_of(answer, session.client().width, room) + older
+  )
+}
+
+// If a fixed message would fit on a page with nothing typed, then whatever has been typed, it's
+// either all sent or all paused.
+pub fn typing_never_splits_a_fixed_message(take session: Session, text: [u8]) -> ProofOnly<Bool> {
+  claim result
+
+  var idle = copy session
+  idle.editor.erase_line()
+  message = read_message(text, :fixed)
+  if message.count(cell => cell.char == '\n') > idle.page_rows() { return proof_only(true) }
+
+  spec before = session
+  session.write_as(:fixed, text)
+  proof_only(
+    session.pager.newer() == before.pager.newer()
+      or session.pager.newer() == before.pager.newer() + message
   )
 }
