@@ -12,7 +12,7 @@
 9. No call but `receive` and the writing of a message (`write`, or `write_as` to give it a layout) changes paused text.
 10. Prose shows every word once, in order and in its colors, and no row ends early when its paragraph's next word would have fitted.
 11. In a fixed message, every character that I see is in the line and column where the builder put it, and a `>` tells me whenever more than spaces was cut off.
-12. A fixed message that fits on a page by itself is never split by a pause.
+12. A fixed message that fits on a page by itself is never split by a pause, whatever I've half typed.
 13. Nothing in a message's text can change its layout.
 14. The command that I'm shown after `!` is the one that the game gets, and the game gets it once.
 15. Repeating never changes a line that isn't just `!`.
@@ -44,7 +44,7 @@
 - A paragraph's first row keeps its indent and marker, and its text always begins there. Its later rows, even after a pause, begin at the margin, after spaces that have no color or style.
 - If a paragraph's indent or margin is half the window or more, all its rows begin at the left edge, and a marker is just its first word, with the spaces after it kept.
 - A fixed line that's too wide keeps the characters that fit in all but the last column, and has an unstyled `>` there. An unstyled space fills any gap left by a wide character. If only spaces overflow, they're dropped, with no `>`.
-- Each row is laid out for the window as it is when the row is sent. Whether a fixed message fits on a page is decided when its turn comes. Once a taller one has begun, its rest is paged like other text, even if that would now fit on a page.
+- Each row is laid out for the window as it is when the row is sent. Whether a fixed message fits on a page is decided when its turn comes, as if nothing were typed. If it does, but typing leaves too little room now, it all waits for the next page. Once a taller one has begun, its rest is paged like other text, even if that would now fit on a page.
 - A screenful is counted from the player's last Enter. It includes interruptions and old prompts, and leaves room for the prompt that's set when the text is written. It has at least one row.
 - During a pause, an answer that finds the screenful full, or is fixed and has to wait for the next page, sends nothing, and leaves the pager's prompt where it is. Once part of an answer is paused, the rest waits for a blank line, even if the window grows.
 - A message, an interruption or a prompt begins on a new row, and leaves the old prompt and any typing on the screen. The new prompt is followed by any half-typed command that the client has sent, unless part of it was hidden.

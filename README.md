@@ -86,7 +86,7 @@ sale:
 ```
 **Prose** joins lines into paragraphs, and wraps those. An empty line ends a paragraph, and an indented line begins one. So does an item, which is a line that has, after any indent, `-`, `*`, `•`, or one to three digits and `.` or `)`, and then a space and some text. An item's later rows line up under its text. To continue an item on another line, indent that line to the same column.
 
-**Fixed** text has one row for each line. A line that's too wide is cut off, and ends in `>`. A message that fits on a page is never split by a pause, but waits for the next page.
+**Fixed** text has one row for each line. A line that's too wide is cut off, and ends in `>`. A message that fits on a page is never split by a pause, but waits for the next page. Whether it fits is judged as if nothing were typed.
 
 Paused text keeps its layout, and each row is laid out for the window as it is when the row is sent. NOTES.md has the finer rules.
 
@@ -141,7 +141,7 @@ These are proved:
 - **Text with no layout is only wrapped.** Wrapping skips only spaces and line breaks, and keeps empty lines. It only splits a word that fills a row by itself, and never breaks where a later word would have fitted.
 - **Prose shows every word once, in order and in its colors.** Joining lines never loses a word, splits one or runs two together. No row ends where its paragraph's next word would have fitted, and a word is only split if it fills the room on its row. Which lines are items or are joined, what margin each paragraph has, and the colors of its spaces are only tested.
 - **A fixed line is one row, with each character in its column and its colors.** If more than spaces overflows, the row has all that fits before the last column, and a mark in that column. Otherwise it has no mark, and only loses spaces that don't fit. That the mark is an unstyled `>` is only tested.
-- **A fixed message that fits on a page is never split by a pause.** This is only proved for a page that leaves room for any half-typed command as well as the prompt. So a map that nearly fills the window can still be split while the player is typing. That's a bug, and REVIEWS.md has an example.
+- **A fixed message that fits on a page is never split by a pause,** whatever the player has half typed.
 - **A client only gets colors that it can show,** in messages, interruptions and prompts alike. If you set two colors for text and its background, and 16 colors would make them the same, the text is made bold, which most such clients show as brighter. That doesn't cover a client's own default colors. Working out what a client can show, choosing the nearest color and spelling the code are only tested.
 - **Paused text resumes exactly where it stopped,** in any layout.
   - `write` and `write_as` send as many rows as the page has room for, and pause the rest. A page only ends early to keep a fixed message whole. They never change or show text that's already paused.

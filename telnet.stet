@@ -7,10 +7,11 @@ must not panic
 part laws/commands, laws/negotiation, laws/password, laws/pause, laws/repeat
 
 import ./display/cells { Cell, draw, drawing_of, parse }
-import ./display/fixed { room_needed }
 import ./display/layout { Layout, first_row, read_message, rows_of }
-import ./display/page { can_begin, page_of, rest_of, room_after, row_count_of, whole_of }
-import ./display/pager { Pager }
+import ./display/page {
+  a_fixed_message_is_never_split, can_begin, page_of, rest_of, room_after, row_count_of, whole_of,
+}
+import ./display/pager { PageSize, Pager }
 import ./display/wrap
 import ./protocol/history { History }
 import ./protocol/line_editor { Input, LineEditor, is_clean }
@@ -127,7 +128,7 @@ export fn Session.write_as(edit self, layout: Layout, text: [u8]) {
   spec added = read_message(text, layout)
 
   spec used = before.rows_used_after(before.input_rows())
-  spec room = room_after(used, before.page_rows())
+  spec room = room_after(used, before.page_size())
   spec waits =
     not before.pager.newer().is_empty() or (before.is_paused() and not can_begin(added, room))
 
@@ -289,7 +290,8 @@ export fn Session.show_prompt(edit self) {
     self == before
   } else {
     spec left = before.input_rows()
-    spec due = before.prompt_rows(if before.is_paused() { more_prompt } else { before.prompt })
+    spec prompt = if before.is_paused() { more_prompt } else { before.prompt }
+    spec due = before.prompt_rows(prompt, before.editor.visible_text())
     spec ending: [u8] = if @negotiation.speaks_telnet and not due.is_empty() {
       [255, 249]
     } else {
@@ -307,7 +309,7 @@ export fn Session.show_prompt(edit self) {
 
   if @cursor is :after_prompt(_) { return }
   @leave_prompt()
-  rows = @prompt_rows(@current_prompt())
+  rows = @prompt_rows(@current_prompt(), @editor.visible_text())
   @cursor = :after_prompt(rows.size)
   if rows.is_empty() { return }
 
@@ -377,10 +379,15 @@ fn Session.receive_byte(edit self, byte: u8) -> Input? {
   // Only a blank line turns the page. Later messages then wait behind all that's left.
   claim if is_enter and before.is_paused() and is_blank(entered) {
     result is none
-      and @outbox == echoed + page_of(text, @client(), room_after(0, @page_rows()))
-      and @pager.newer() == rest_of(text, @client().width, room_after(0, @page_rows()))
+      and @outbox == echoed + page_of(text, @client(), room_after(0, @page_size()))
+      and @pager.newer() == rest_of(text, @client().width, room_after(0, @page_size()))
       and @pager.older().is_empty()
-      and @pager.rows_used == row_count_of(text, @client().width, room_after(0, @page_rows()))
+      and @pager.rows_used == row_count_of(text, @client().width, room_after(0, @page_size()))
+  }
+
+  // That page has nothing typed on it, so it has room for whatever was waiting.
+  claim if is_enter and before.is_paused() and is_blank(entered) {
+    @page_size().rows == @page_size().rows_without_typing and @pager.held().size < text.size
   }
 
   // Any other line sets all the paused text aside.
@@ -503,7 +510,7 @@ fn Session.cursor_after_typing(self) -> Cursor {
 
 // Draws the pager's newer text until the page has no room for what comes next.
 fn Session.fill_page(edit self) {
-  spec room = room_after(old @pager.rows_used, (old self).page_rows())
+  spec room = room_after(old @pager.rows_used, (old self).page_size())
   spec text = (old @pager).newer()
   spec width = (old self).client().width
   spec all_sent = old @outbox + page_of(text, (old self).client(), room)
@@ -513,33 +520,42 @@ fn Session.fill_page(edit self) {
   claim @pager.newer() == rest_of(text, width, room) and @pager.older() == (old @pager).older()
 
   client = @client()
-  page_rows = @page_rows()
+  page = @page_size()
   loop {
-    spec room_left = room_after(@pager.rows_used, page_rows)
+    spec room_left = room_after(@pager.rows_used, page)
 
     invariant @outbox + page_of(@pager.newer(), client, room_left) == all_sent
     invariant @pager.rows_used + row_count_of(@pager.newer(), width, room_left) == all_rows
     invariant rest_of(@pager.newer(), width, room_left) == rest_of(text, width, room)
 
-    @draw_row(@pager.next_row(client.width, page_rows) else break)
+    @draw_row(@pager.next_row(client.width, page) else break)
   }
 }
 
-// A page leaves room for either prompt. But it has a row however small the window is, so that Enter
-// always gets somewhere.
-fn Session.page_rows(self) -> Height {
-  spec tallest = max(@prompt_rows(@prompt).size, @prompt_rows(more_prompt).size)
+fn Session.page_size(self) -> PageSize {
+  claim result.rows == @page_rows(@editor.visible_text())
+  claim result.rows_without_typing == @page_rows("")
+
+  typing = @editor.visible_text()
+  rows_without_typing = @page_rows("")
+  rows = if typing.is_empty() { rows_without_typing } else { @page_rows(typing) }
+  PageSize { rows, rows_without_typing }
+}
+
+// A page leaves room for either prompt, with this typing after it. But it has a row however small
+// the window is, so that Enter always gets somewhere.
+fn Session.page_rows(self, typing: Str) -> Height {
+  spec tallest = max(@prompt_rows(@prompt, typing).size, @prompt_rows(more_prompt, typing).size)
 
   claim if tallest < @client().height { result + tallest == @client().height } else { result == 1 }
 
-  reserved = max(@prompt_rows(@prompt).size, @prompt_rows(more_prompt).size)
+  reserved = max(@prompt_rows(@prompt, typing).size, @prompt_rows(more_prompt, typing).size)
   max(@client().height - reserved, 1)
 }
 
 // The prompt and the player's typing count, since the next row would leave them on the screen.
 fn Session.has_room_for(self, first: Cell) -> Bool {
-  page_rows = @page_rows()
-  @pager.rows_used + @input_rows() + room_needed(first, page_rows) <= page_rows
+  @page_size().has_room_for(first, @pager.rows_used + @input_rows())
 }
 
 fn Session.draw_row(edit self, row: [Cell]) {
@@ -560,17 +576,19 @@ fn Session.leave_prompt(edit self) {
 
 // Returns how many rows of the screen the prompt and the player's typing are taking up.
 fn Session.input_rows(self) -> Size {
+  spec typing = @editor.visible_text()
+
   claim match @cursor {
     :on_empty_row => result == 0
-    :after_typing => result >= 1 and result >= @prompt_rows([]).size
-    :after_prompt(rows) => result >= rows and result >= @prompt_rows(@current_prompt()).size
+    :after_typing => result >= 1 and result >= @prompt_rows([], typing).size
+    :after_prompt(rows) => result >= rows and result >= @prompt_rows(@current_prompt(), typing).size
   }
 
   // The command may have grown since, but what was shown is still there if it was erased or hidden.
   match @cursor {
     :on_empty_row => 0
-    :after_typing => max(1, @prompt_rows([]).size)
-    :after_prompt(rows) => max(rows, @prompt_rows(@current_prompt()).size)
+    :after_typing => max(1, @prompt_rows([], @editor.visible_text()).size)
+    :after_prompt(rows) => max(rows, @prompt_rows(@current_prompt(), @editor.visible_text()).size)
   }
 }
 
@@ -578,16 +596,16 @@ fn Session.current_prompt(self) -> [Cell] {
   if @is_paused() { more_prompt } else { @prompt }
 }
 
-// Returns the rows of a prompt, followed by as much of a command as the client has sent.
-fn Session.prompt_rows(self, prompt: [Cell]) -> List<Text> {
-  spec whole = prompt + parse(@editor.visible_text())
+// Returns the rows of a prompt, followed by a half-typed command.
+fn Session.prompt_rows(self, prompt: [Cell], typing: Str) -> List<Text> {
+  spec whole = prompt + parse(typing)
   spec drawn = wrap.rows_of(whole, @client().width).map(row => drawing_of(row, @client().colors))
 
   // After a line break, the cursor waits on an empty row.
   claim result == if whole.last()?.char == '\n' { drawn + [[]] } else { drawn }
 
   client = @client()
-  line = prompt + parse(@editor.visible_text())
+  line = prompt + parse(typing)
   var rows = wrap.rows(line, client.width).map(row => draw(row, client.colors))
   if line.last()?.char == '\n' { rows.push("") }
   rows

@@ -5,14 +5,15 @@ import ../protocol/terminal { Colors }
 import ./cells { Cell, drawing_of, is_fixed }
 import ./fixed { is_message, line_count_of, room_needed }
 import ./layout { first_row, rows_of }
+import ./pager { PageSize }
 import ./row { cells_of }
 import ./wrap { is_whole_lines }
 
-// There's room for `left` more rows, on a page that has `page_rows` in all.
+// There's room for `left` more rows, on a page that has `page_rows` in all if nothing is typed.
 pub spec data Room { left: Int, page_rows: Height }
 
-pub spec fn room_after(rows_used: Int, page_rows: Height) -> Room {
-  Room { left: page_rows - rows_used, page_rows }
+pub spec fn room_after(rows_used: Int, page: PageSize) -> Room {
+  Room { left: page.rows - rows_used, page_rows: page.rows_without_typing }
 }
 
 spec fn after_row(room: Room) -> Room { Room { ..room, left: room.left - 1 } }

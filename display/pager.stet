@@ -13,6 +13,15 @@ import ./wrap { is_whole_lines, width_of }
 // Counting stops at the height of the tallest window, since any page is full by then.
 pub type RowCount = Int where 0 <= it <= max_window_size
 
+// A half-typed command can leave a page with fewer rows. Whether a fixed message fits on a page is
+// judged without it, since the next page begins with nothing typed.
+pub data PageSize { rows: Height, rows_without_typing: Height }
+
+// Whether a row that begins at this cell can be shown after so many others.
+pub fn PageSize.has_room_for(self, first: Cell, rows_used: Int) -> Bool {
+  rows_used <= @rows - room_needed(first, @rows_without_typing)
+}
+
 pub type Pager {
   newer_text: Queue = Queue.new(),
   older_text: Queue = Queue.new(),
@@ -72,11 +81,10 @@ pub fn Pager.bring_back(edit self) {
 }
 
 // Takes the newer text's next row, unless there's none or it has to wait for the next page.
-pub fn Pager.next_row(edit self, width: Width, page_rows: Height) -> List<Cell>? {
+pub fn Pager.next_row(edit self, width: Width, page: PageSize) -> List<Cell>? {
   spec before = (old self).newer()
 
-  claim (result is none)
-    == (before.is_empty() or old @rows_used + room_needed(before[0], page_rows) > page_rows)
+  claim (result is none) == (before.is_empty() or not page.has_room_for(before[0], old @rows_used))
   claim if result is none { self == old self }
   claim @older() == (old self).older()
 
@@ -90,7 +98,7 @@ pub fn Pager.next_row(edit self, width: Width, page_rows: Height) -> List<Cell>?
   }
 
   first = @newer().first() else return none
-  if @rows_used + room_needed(first, page_rows) > page_rows { return none }
+  if not page.has_room_for(first, @rows_used) { return none }
 
   row = first_row(@newer(), width)
   shown = row.cells(@newer())

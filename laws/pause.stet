@@ -21,9 +21,8 @@ pub fn an_answer_never_waits_behind_older_text(
   inputs = session.receive("\r")
   prove session.outbox == echoed + whole_of(repeated, session.client())
   prove inputs.size == 1 and session.pager.newer().is_empty() and session.pager.older() == older
-  page_rows = session.page_rows()
-  spec room =
-    room_after(min(rows_of(repeated, session.client().width).size, max_window_size), page_rows)
+  page = session.page_size()
+  spec room = room_after(min(rows_of(repeated, session.client().width).size, max_window_size), page)
   session.write_as(layout, text)
   proof_only(
     inputs.size == 1
@@ -41,8 +40,13 @@ pub fn typing_never_splits_a_fixed_message(take session: Session, text: [u8]) ->
   var idle = copy session
   idle.editor.erase_line()
   message = read_message(text, :fixed)
-  if message.count(cell => cell.char == '\n') > idle.page_rows() { return proof_only(true) }
+  if message.count(cell => cell.char == '\n') > idle.page_size().rows { return proof_only(true) }
 
+  page = session.page_size()
+  prove page.rows_without_typing == idle.page_size().rows
+  input_rows = session.input_rows()
+  spec room = room_after(session.rows_used_after(input_rows), page)
+  proof a_fixed_message_is_never_split([], message, [], session.client().width, room)
   spec before = session
   session.write_as(:fixed, text)
   proof_only(
