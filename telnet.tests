@@ -622,6 +622,31 @@ test "paused messages keep their own layouts, and are never joined" {
   expect session.shown() == "4|5|6|7|8|a b|c d|e|f|> $"
 }
 
+fn written(layout: Layout, text: Str) -> Text {
+  var session = playing(40, 5)
+  session.write_as(layout, text)
+  session.shown()
+}
+
+test "each kind of line break keeps two words apart" {
+  gap = each("\u{b}", "\u{c}", "\u{85}", "\u{2028}", "\u{2029}", "\r", "\r\n", "\n\r", "\r\r\n")
+  layout = each(Layout.all)
+  rows = if layout == :prose { "one two|> $" } else { "one|two|> $" }
+  expect written(layout, "one{gap}two") == rows
+  expect written(layout, "one\r\u{1b}[0m\ntwo") == rows
+}
+
+test "each CR between words is a line break, and those at the ends of a text are left out" {
+  layout = each(Layout.all)
+  expect written(layout, "one\r\rtwo") == "one||two|> $"
+  expect written(layout, "\rone\r") == "one|> $"
+}
+
+test "a line separator that a player types is left out" {
+  var session = playing(40, 5)
+  expect session.receive("a\u{2028}b\r\n") == [:command("ab")]
+}
+
 // A player's screen, which knows only what it's sent. The story is in digits, which nothing else
 // is.
 type Viewer { width: u8, height: u8, story: Text = "" }
