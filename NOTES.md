@@ -18,6 +18,7 @@
 15. Repeating never changes a line that isn't just `!`.
 16. If any of a line was hidden, it never becomes the last command, and it's never replaced by the last command, even if it's just `!`.
 17. Once the game has asked to hide input, `!` never shows or repeats a line that was received before then.
+18. Two words with a line break of any kind between them are never shown as one.
 
 ## Other rules
 - A client that gives no window size, or a size of 0, gets 80 columns and 24 rows. A width of 1 counts as 2.
@@ -35,6 +36,8 @@
 - Each request to hide input forgets the last command, whether or not the client agrees, and repeating stays on. Asking to show input forgets nothing.
 - A line of only Unicode spaces is blank, for repeating as for the pager. But only ordinary spaces and tabs may stand around `!`, as around `q`. They count toward the limit on a line.
 - A subnegotiation lasts until IAC SE. It's ignored if it's damaged, or longer than 64 bytes.
+- In outgoing text, a vertical tab, form feed, U+0085, U+2028 or U+2029 counts as LF. So does each CR, unless its run of CRs touches another kind of line break or either end of the text. Those CRs are left out.
+- Only escape codes are ignored in deciding what a CR touches, so CR NUL LF is two breaks. A CR or any other line break ends an escape code that's unfinished.
 - In outgoing text, tabs stop at every 8th column, and other control characters and escape codes are left out.
 - Rows break at spaces, and a word is only split if it's wider than the room on the row where it begins.
 - Both layouts go by the text after its tabs have become spaces, and ignore color codes. Time stays in proportion to a message's size.

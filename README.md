@@ -88,6 +88,8 @@ sale:
 
 **Fixed** text has one row for each line. A line that's too wide is cut off, and ends in `>`. A message that fits on a page is never split by a pause, but waits for the next page. Whether it fits is judged as if nothing were typed.
 
+In every layout, and in prompts, a line ends at LF, CR LF, LF CR, a vertical tab, a form feed, U+0085, U+2028 or U+2029. A CR by itself ends one too, unless it's at either end of the text.
+
 Paused text keeps its layout, and each row is laid out for the window as it is when the row is sent. NOTES.md has the finer rules.
 
 ## Repeating a command
@@ -130,7 +132,7 @@ Hidden lines are left out of all this. So `!` never shows a hidden password, and
 Each call's claims are above its code, and the rules that span several calls are in laws/ and proved.stet. `stet prove --list-claims` lists them all.
 
 Two jobs are only tested, and several of the rules below rely on them:
-- **Reading your text.** A message or prompt that has only printable ASCII and line breaks is proved to be read as it is. If it has a color code, a tab or any other character, all that's proved is that no control character but LF is left in it. So it's only tested that color codes take up no width, and that the right characters and colors are read. The rules about rows and words start from the text as it was read.
+- **Reading your text.** A message or prompt that has only printable ASCII and LFs is proved to be read as it is. If it has a color code, a tab or any other character, all that's proved is that no control character but LF is left in it. So it's only tested that color codes take up no width, that other kinds of line break count as LF, and that the right characters and colors are read. The rules about rows and words start from the text as it was read.
 - **Gathering keys into a line.** It's only tested that a line has just what was typed, after erasing, tabs and arrow keys, and that a line within the limit isn't refused as too long. The rules about commands and passwords start from the line as it was gathered.
 
 These are proved:
@@ -156,7 +158,7 @@ These are proved:
 - **No input makes the library panic or run forever.** What it keeps of a line, a subnegotiation and a terminal's names is limited, but its output and paused text aren't. The process still ends if it runs out of memory. Sizes and layouts from C are checked on every call, and an impossible one ends it too, as when more bytes are marked as sent than there are.
 
 ## What's tested
-tests/screen.tests plays the calls in any order against a screen of its own, and checks the width, colors, page height, order of the text, prompt and password as a player would see them. tests/pause.tests compares every byte that's sent during a pause or after `!` with a plain list of rows. tests/layout.tests does the same for prose and maps, in color and in a window that changes, with a plain model of their rules. Other tests negotiate with a client that acknowledges everything.
+tests/screen.tests plays the calls in any order against a screen of its own, and checks the width, colors, page height, order of the text, prompt and password as a player would see them. tests/pause.tests compares every byte that's sent during a pause or after `!` with a plain list of rows. tests/layout.tests does the same for prose and maps, in color and in a window that changes, with a plain model of their rules. tests/line_breaks.tests compares texts that have every kind of line break with the same texts in LFs. Other tests negotiate with a client that acknowledges everything.
 
 test/every_call.sh proves that no method but `receive`, `write` and `write_as` changes paused text, including any that's added later. It does so on a copy of the source, since the header would call a claim of that form unproved.
 

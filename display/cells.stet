@@ -32,7 +32,9 @@ const bell: Char = '\u{7}'
 const tab_width = 8
 
 // Reads UTF-8 text with ANSI codes. The only control character in the result is LF. Codes other
-// than styles are left out, since they could move the cursor or reprogram the terminal.
+// than styles are left out, since they could move the cursor or reprogram the terminal. Each kind
+// of line break becomes LF. So does each CR, unless its run of CRs touches another kind of break or
+// either end of the text, ignoring codes.
 pub fn parse(bytes: [u8]) -> List<Cell> {
   claim every cell in result { cell.char == '\n' or not cell.char.is_unsafe_to_print() }
   claim every cell in result { cell.place == :as_written }
@@ -46,9 +48,14 @@ pub fn parse(bytes: [u8]) -> List<Cell> {
 
   text = bytes.utf8_lossy()
   var rest: Str = text, cells = List<Cell>(), style = Style {}, past_tab_stop = 0
+
+  // The last `cr_count` cells are breaks made by CRs, which only stay if more of a line follows.
+  var cr_count: Size = 0, is_line_begun = false
   while rest.next_char() is some(char) {
+    invariant cr_count <= cells.size
     invariant if is_plain {
       cells.size <= bytes.size
+        and cr_count == 0
         and rest == bytes[cells.size..]
         and style == Style {}
         and every i, cell in cells { Int(cell.char) == bytes[i] and cell.style == Style {} }
@@ -56,19 +63,32 @@ pub fn parse(bytes: [u8]) -> List<Cell> {
 
     if char == escape {
       if take_code(edit rest) is some(parameters) { style.apply(parameters) }
-    } else if char == '\n' {
-      cells.push(Cell { char, style })
-      past_tab_stop = 0
-    } else if char == '\t' {
-      cells.grow_by(tab_width - past_tab_stop, Cell { char: ' ', style })
-      past_tab_stop = 0
-    } else if not char.is_unsafe_to_print() {
-      cells.push(Cell { char, style })
-      past_tab_stop = (past_tab_stop + unicode.char_width(char)) % tab_width
+    } else if char == '\r' {
+      if not is_line_begun { continue }
+      cells.push(Cell { char: '\n', style })
+      (cr_count, past_tab_stop) = (cr_count + 1, 0)
+    } else if is_line_break(char) {
+      cells.truncate(cells.size - cr_count)
+      cells.push(Cell { char: '\n', style })
+      (cr_count, is_line_begun, past_tab_stop) = (0, false, 0)
+    } else {
+      (cr_count, is_line_begun) = (0, true)
+      if char == '\t' {
+        cells.grow_by(tab_width - past_tab_stop, Cell { char: ' ', style })
+        past_tab_stop = 0
+      } else if not char.is_unsafe_to_print() {
+        cells.push(Cell { char, style })
+        past_tab_stop = (past_tab_stop + unicode.char_width(char)) % tab_width
+      }
     }
   }
 
+  cells.truncate(cells.size - cr_count)
   cells
+}
+
+fn is_line_break(char: Char) -> Bool {
+  char is '\n' | '\u{b}' | '\u{c}' | '\r' | '\u{85}' | '\u{2028}' | '\u{2029}'
 }
 
 // Removes what follows an ESC (ECMA-48), and returns its parameters if it's a style.
@@ -82,8 +102,8 @@ fn take_code(edit rest: Str) -> Str? {
 
   if rest.get(0) is some(']' | 'P' | 'X' | '^' | '_') {
     // A string, such as a window's title. If it's never closed, it only costs the rest of its line.
-    rest =
-      unicode.split_prefix_where(rest, char => char != bell and char != escape and char != '\n').1
+    (_, after) = unicode.split_prefix_where(rest, char => not ends_string(char))
+    rest = after.trim_prefix("\u{7}")  // A bell that closes it is part of the code.
   } else {
     rest = unicode.split_prefix_where(rest, char => char is ' '..='/').1
     _ = take_final(edit rest)
@@ -91,6 +111,8 @@ fn take_code(edit rest: Str) -> Str? {
 
   none
 }
+
+fn ends_string(char: Char) -> Bool { char == bell or char == escape or is_line_break(char) }
 
 fn take_final(edit rest: Str) -> Char? {
   if rest.get(0) is some('0'..='~') { rest.next_char() } else { none }
