@@ -647,6 +647,43 @@ test "a line separator that a player types is left out" {
   expect session.receive("a\u{2028}b\r\n") == [:command("ab")]
 }
 
+fn in_20_columns(text: Str) -> Text {
+  var session = connected(20, 24)
+  session.write(text)
+  session.shown()
+}
+
+test in_20_columns {
+  "  {"龍".repeat(15)}"                         => "{"龍".repeat(10)}|{"龍".repeat(5)}|"
+  "See:\n  http://example.org/a/very/long/path" => "See:|http://example.org/a|/very/long/path|"
+  "{" ".repeat(18)}abc"                         => "abc|"
+  "a\n{" ".repeat(30)}\nb"                      => "a||b|"
+  "  two words and then some more"              => "  two words and then|some more|"
+}
+
+test "an indent adds no row to an interruption or a prompt, or to what a page counts for them" {
+  var session = connected(24, 6)
+  line = "  {"x".repeat(23)}"
+  session.set_prompt("{line}\n> ")
+  session.interrupt(line)
+  _ = session.receive(each("", "a"))
+  session.write(numbered("L", 3))
+  expect session.shown().starts_with("{line.trim()}|L1|L2|L3|{line.trim()}|> ")
+}
+
+// Returns the page that answers a command, when the next has been half typed in the same packet.
+fn page_after_typing(typing: Str) -> Text {
+  var session = connected(40, 5)
+  expect session.receive("look\r\n{typing}") == [:command("look")]
+  session.write(numbered("L", 5))
+  session.shown()
+}
+
+test "an indent that the player has typed still counts, since their client has shown it" {
+  forty = "x".repeat(40)
+  expect page_after_typing(" {forty}") == "|L1|[Enter: more, q: stop]|{forty}$"
+}
+
 // A player's screen, which knows only what it's sent. The story is in digits, which nothing else
 // is.
 type Viewer { width: u8, height: u8, story: Text = "" }
@@ -852,6 +889,13 @@ test "a repeated command is wrapped, and has no color" {
   _ = session.enter("say hello there all")
   expect session.enter("!") == [:command("say hello there all")]
   expect session.shown() == "say hello|there all|> $"
+}
+
+test "a repeated command loses an indent that it doesn't fit after, but the game gets it" {
+  var session = repeating(12, 24)
+  line = " abcdefghijklmnop"
+  expect session.enter(line) == [:command(line)] and session.enter("!") == [:command(line)]
+  expect session.shown() == "abcdefghijkl|mnop|> $"
 }
 
 test "a repeated command is shown with all of its characters, whatever was typed" (
