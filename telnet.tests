@@ -684,6 +684,22 @@ test "an indent that the player has typed still counts, since their client has s
   expect page_after_typing(" {forty}") == "|L1|[Enter: more, q: stop]|{forty}$"
 }
 
+type KeyCount = Int where 0 <= it <= 90
+
+// The client shows the whole line, with its indent, and goes on to a new row at the window's edge.
+test "a half-typed word counts for all the rows that the client has shown" (
+  width: Wide,
+  indent: Rows,
+  prompt_size: Few,
+  letters: KeyCount,
+) {
+  var session = connected(width, 24)
+  session.set_prompt(" ".repeat(prompt_size))
+  _ = session.flush()
+  _ = session.receive(" ".repeat(indent) + "x".repeat(letters))
+  expect session.input_rows() >= (prompt_size + indent + letters).ceil_div(width)
+}
+
 // A player's screen, which knows only what it's sent. The story is in digits, which nothing else
 // is.
 type Viewer { width: u8, height: u8, story: Text = "" }

@@ -70,6 +70,11 @@ pub fn first_row(cells: [Cell], width: Width) -> Break {
   claim every i in result.end..result.next { is_blank(cells[i]) }
   claim every i in result.end..result.next - 1 { cells[i].char != '\n' }
 
+  // A row is only empty if its line has nothing but spaces.
+  claim if result.end == 0 {
+    every i in 0..end_of_line(cells) { cells[i].char == ' ' }
+  }
+
   // A word is only split if it fills a row by itself.
   claim if result.end == result.next and result.end < cells.size {
     width_of(cells[..result.end + 1]) > width

@@ -43,3 +43,21 @@ test "colored words wrap as a plain typist would wrap them" (
 
   expect wrapped(colored.join(" "), width) == expected
 }
+
+type Indent = Int where 0 <= it <= 32
+type LongWordSize = Int where 1 <= it <= 40
+
+test "an indent stays if the first word fits after it, and otherwise changes nothing" (
+  indent: Indent,
+  first: LongWordSize,
+  others: List<WordSize>,
+  width: Narrow,
+) {
+  text = "x".repeat(first) + others.map(size => " " + "y".repeat(size)).join("")
+  found = wrapped(" ".repeat(indent) + text, width)
+  if indent + first <= width {
+    expect found[0].starts_with(" ".repeat(indent) + "x".repeat(first))
+  } else {
+    expect found == wrapped(text, width)
+  }
+}
