@@ -40,6 +40,8 @@
 - Only escape codes are ignored in deciding what a CR touches, so CR NUL LF is two breaks. A CR or any other line break ends an escape code that's unfinished.
 - In outgoing text, tabs stop at every 8th column, and other control characters and escape codes are left out.
 - Rows break at spaces, and a word is only split if it's wider than the room on the row where it begins.
+- With no layout, and in prompts and repeated commands, a line's indent is dropped if its first word doesn't fit after it. The word begins that row at the left edge. A line of only spaces is one row.
+- An indent that's only dropped because of the player's typing still counts as a row of the screenful, even though the line is redrawn without it.
 - Both layouts go by the text after its tabs have become spaces, and ignore color codes. Time stays in proportion to a message's size.
 - In prose, spaces at the end of a line are dropped. An empty line is an empty row, and ends a paragraph.
 - A line of prose is an item if, after any indent, it has a marker, one or more spaces, and some text. An item always begins a paragraph, whose margin is the number of columns before its text. Any other paragraph's margin is 0.

@@ -59,7 +59,7 @@ During a pause, any other line goes to the game, even a refused one. It begins a
 The header, dist/c/telnet.h, has the details. Use a session from one thread at a time. Set `SO_OOBINLINE` on each socket, or a client's Synch, which may follow Ctrl-C, loses a byte and spoils the next command. The library never drops output by itself, so disconnect a player whose `output` and `paused_size` grow too large, as hosts/c/server.c does.
 
 ## Layouts
-`write` and `interrupt` wrap each line by itself, which is `telnet_Layout_as_written`. Prompts are always wrapped that way. A message can have one of two other layouts, and nothing in its text can change that.
+`write` and `interrupt` wrap each line by itself, which is `telnet_Layout_as_written`. Prompts are always wrapped that way. A line keeps its indent, unless its first word doesn't fit after it. A message can have one of two other layouts, and nothing in its text can change that.
 ```c
 telnet_Session_write_as(&session, telnet_Layout_prose, bytes(
     "The forge is\n"
@@ -140,7 +140,7 @@ These are proved:
 - **Negotiation never gets into a command.** No option request, keepalive or well-formed subnegotiation, of any length, ends or changes the line that's being typed. A damaged subnegotiation is only tested. It makes no difference where the network splits the stream, unless the game makes a call in between.
 - **A command is clean.** It has no ASCII control character and no byte 255, and is never longer than the limit that you set. Erasing never eats the ASCII character that follows it.
 - **A row fits its window,** in every layout, and in messages, interruptions and prompts alike. Widths are those of Stet's `unicode` package. That a message begins at the left edge is only tested, and so is picking the window's size out of the stream.
-- **Text with no layout is only wrapped.** Wrapping skips only spaces and line breaks, and keeps empty lines. It only splits a word that fills a row by itself, and never breaks where a later word would have fitted.
+- **Text with no layout is only wrapped.** Wrapping skips only spaces and line breaks, and keeps empty lines. It only splits a word that fills a row by itself, and never breaks where a later word would have fitted. It only drops an indent if the first word wouldn't have fitted after it, and a row is only empty if its line is blank.
 - **Prose shows every word once, in order and in its colors.** Joining lines never loses a word, splits one or runs two together. No row ends where its paragraph's next word would have fitted, and a word is only split if it fills the room on its row. Which lines are items or are joined, what margin each paragraph has, and the colors of its spaces are only tested.
 - **A fixed line is one row, with each character in its column and its colors.** If more than spaces overflows, the row has all that fits before the last column, and a mark in that column. Otherwise it has no mark, and only loses spaces that don't fit. That the mark is an unstyled `>` is only tested.
 - **A fixed message that fits on a page is never split by a pause,** whatever the player has half typed.

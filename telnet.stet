@@ -9,7 +9,8 @@ part laws/commands, laws/negotiation, laws/password, laws/pause, laws/repeat
 import ./display/cells { Cell, draw, drawing_of, parse }
 import ./display/layout { Layout, first_row, read_message, rows_of }
 import ./display/page {
-  a_fixed_message_is_never_split, can_begin, page_of, rest_of, room_after, row_count_of, whole_of,
+  Room, a_fixed_message_is_never_split, can_begin, page_of, rest_of, room_after, row_count_of,
+  whole_of,
 }
 import ./display/pager { PageSize, Pager }
 import ./display/wrap
@@ -37,7 +38,7 @@ type Cursor =
   | on_empty_row
   // The player has begun a command, and no prompt is showing.
   | after_typing
-  // The prompt and the command after it have taken at least this many rows.
+  // The prompt and the command after it count for at least this many rows.
   | after_prompt(Size)
 
 // A call that's added later can't change paused text by using the pager, or by starting again. For
@@ -291,7 +292,7 @@ export fn Session.show_prompt(edit self) {
   } else {
     spec left = before.input_rows()
     spec prompt = if before.is_paused() { more_prompt } else { before.prompt }
-    spec due = before.prompt_rows(prompt, before.editor.visible_text())
+    spec due = before.prompt_rows(prompt)
     spec ending: [u8] = if @negotiation.speaks_telnet and not due.is_empty() {
       [255, 249]
     } else {
@@ -300,7 +301,7 @@ export fn Session.show_prompt(edit self) {
 
     @outbox == before.outbox + new_row(left) + due.join("\r\n") + ending
       and @pager.rows_used == before.rows_used_after(left)
-      and @cursor == :after_prompt(due.size)
+      and @cursor == :after_prompt(prompt_height(prompt, before.editor.visible_text(), @client()))
   }
 
   claim @pager.has_text_of(before.pager)
@@ -309,8 +310,8 @@ export fn Session.show_prompt(edit self) {
 
   if @cursor is :after_prompt(_) { return }
   @leave_prompt()
-  rows = @prompt_rows(@current_prompt(), @editor.visible_text())
-  @cursor = :after_prompt(rows.size)
+  rows = @prompt_rows(@current_prompt())
+  @cursor = :after_prompt(prompt_height(@current_prompt(), @editor.visible_text(), @client()))
   if rows.is_empty() { return }
 
   @outbox.extend(rows.join("\r\n"))
@@ -376,18 +377,17 @@ fn Session.receive_byte(edit self, byte: u8) -> Input? {
     result is none and @outbox == echoed and @pager.held().is_empty() and @pager.rows_used == 0
   }
 
-  // Only a blank line turns the page. Later messages then wait behind all that's left.
+  // Only a blank line turns the page. That page has nothing typed on it, so it has room for
+  // whatever was waiting. Later messages then wait behind all that's left.
   claim if is_enter and before.is_paused() and is_blank(entered) {
+    spec rows = page_rows(before.prompt, "", before.client())
+    spec room = Room { left: rows, page_rows: rows }
     result is none
-      and @outbox == echoed + page_of(text, @client(), room_after(0, @page_size()))
-      and @pager.newer() == rest_of(text, @client().width, room_after(0, @page_size()))
+      and @outbox == echoed + page_of(text, @client(), room)
+      and @pager.newer() == rest_of(text, @client().width, room)
       and @pager.older().is_empty()
-      and @pager.rows_used == row_count_of(text, @client().width, room_after(0, @page_size()))
-  }
-
-  // That page has nothing typed on it, so it has room for whatever was waiting.
-  claim if is_enter and before.is_paused() and is_blank(entered) {
-    @page_size().rows == @page_size().rows_without_typing and @pager.held().size < text.size
+      and @pager.rows_used == row_count_of(text, @client().width, room)
+      and @pager.held().size < text.size
   }
 
   // Any other line sets all the paused text aside.
@@ -474,8 +474,7 @@ fn Session.type_key(edit self, key: u8) -> Input? {
     }
 
     if input is :command(line) and line.is_blank() {
-      @pager.bring_back()
-      @fill_page()
+      @turn_page()
       return none
     }
 
@@ -508,6 +507,23 @@ fn Session.cursor_after_typing(self) -> Cursor {
   if are_rows_unsent { @cursor } else { :after_typing }
 }
 
+// Draws the next page of all that's paused, once a blank line has been entered.
+fn Session.turn_page(edit self) {
+  proved require @pager.rows_used == 0 and @editor.is_empty()
+
+  spec text = (old @pager).held()
+  spec rows = page_rows(old @prompt, "", (old self).client())
+  spec room = Room { left: rows, page_rows: rows }
+
+  claim @outbox == old @outbox + page_of(text, @client(), room)
+  claim @pager.newer() == rest_of(text, @client().width, room) and @pager.older().is_empty()
+  claim @pager.rows_used == row_count_of(text, @client().width, room)
+  claim text.is_empty() or @pager.held().size < text.size
+
+  @pager.bring_back()
+  @fill_page()
+}
+
 // Draws the pager's newer text until the page has no room for what comes next.
 fn Session.fill_page(edit self) {
   spec room = room_after(old @pager.rows_used, (old self).page_size())
@@ -533,24 +549,25 @@ fn Session.fill_page(edit self) {
 }
 
 fn Session.page_size(self) -> PageSize {
-  claim result.rows == @page_rows(@editor.visible_text())
-  claim result.rows_without_typing == @page_rows("")
+  claim result.rows == page_rows(@prompt, @editor.visible_text(), @client())
+  claim result.rows_without_typing == page_rows(@prompt, "", @client())
 
   typing = @editor.visible_text()
-  rows_without_typing = @page_rows("")
-  rows = if typing.is_empty() { rows_without_typing } else { @page_rows(typing) }
+  rows_without_typing = page_rows(@prompt, "", @client())
+  rows = if typing.is_empty() { rows_without_typing } else { page_rows(@prompt, typing, @client()) }
   PageSize { rows, rows_without_typing }
 }
 
 // A page leaves room for either prompt, with this typing after it. But it has a row however small
 // the window is, so that Enter always gets somewhere.
-fn Session.page_rows(self, typing: Str) -> Height {
-  spec tallest = max(@prompt_rows(@prompt, typing).size, @prompt_rows(more_prompt, typing).size)
+fn page_rows(prompt: [Cell], typing: Str, client: Client) -> Height {
+  spec tallest =
+    max(prompt_height(prompt, typing, client), prompt_height(more_prompt, typing, client))
 
-  claim if tallest < @client().height { result + tallest == @client().height } else { result == 1 }
+  claim if tallest < client.height { result + tallest == client.height } else { result == 1 }
 
-  reserved = max(@prompt_rows(@prompt, typing).size, @prompt_rows(more_prompt, typing).size)
-  max(@client().height - reserved, 1)
+  reserved = max(prompt_height(prompt, typing, client), prompt_height(more_prompt, typing, client))
+  max(client.height - reserved, 1)
 }
 
 // The prompt and the player's typing count, since the next row would leave them on the screen.
@@ -580,15 +597,17 @@ fn Session.input_rows(self) -> Size {
 
   claim match @cursor {
     :on_empty_row => result == 0
-    :after_typing => result >= 1 and result >= @prompt_rows([], typing).size
-    :after_prompt(rows) => result >= rows and result >= @prompt_rows(@current_prompt(), typing).size
+    :after_typing => result >= 1 and result >= prompt_height([], typing, @client())
+    :after_prompt(rows) =>
+      result >= rows and result >= prompt_height(@current_prompt(), typing, @client())
   }
 
   // The command may have grown since, but what was shown is still there if it was erased or hidden.
   match @cursor {
     :on_empty_row => 0
-    :after_typing => max(1, @prompt_rows([], @editor.visible_text()).size)
-    :after_prompt(rows) => max(rows, @prompt_rows(@current_prompt(), @editor.visible_text()).size)
+    :after_typing => max(1, prompt_height([], @editor.visible_text(), @client()))
+    :after_prompt(rows) =>
+      max(rows, prompt_height(@current_prompt(), @editor.visible_text(), @client()))
   }
 }
 
@@ -596,16 +615,34 @@ fn Session.current_prompt(self) -> [Cell] {
   if @is_paused() { more_prompt } else { @prompt }
 }
 
-// Returns the rows of a prompt, followed by a half-typed command.
-fn Session.prompt_rows(self, prompt: [Cell], typing: Str) -> List<Text> {
+// Returns how many rows a prompt and a half-typed command count for.
+fn prompt_height(prompt: [Cell], typing: Str, client: Client) -> Size {
   spec whole = prompt + parse(typing)
+  spec drawn = wrap.rows_of(whole, client.width).size
+    + if whole.last()?.char == '\n' { 1 } else { 0 }
+
+  claim result == drawn or (result == drawn + 1 and not typing.is_empty())
+
+  line = prompt + parse(typing)
+  row_count = wrap.rows(line, client.width).size
+
+  // The client has already shown an indent that's only dropped because of the typing after it.
+  is_indent_shown = not typing.is_empty()
+    and wrap.drops_last_indent(line, client.width)
+    and not wrap.drops_last_indent(prompt, client.width)
+  if is_indent_shown or line.last()?.char == '\n' { row_count + 1 } else { row_count }
+}
+
+// Returns the rows of a prompt, followed by as much of a command as the client has sent.
+fn Session.prompt_rows(self, prompt: [Cell]) -> List<Text> {
+  spec whole = prompt + parse(@editor.visible_text())
   spec drawn = wrap.rows_of(whole, @client().width).map(row => drawing_of(row, @client().colors))
 
   // After a line break, the cursor waits on an empty row.
   claim result == if whole.last()?.char == '\n' { drawn + [[]] } else { drawn }
 
   client = @client()
-  line = prompt + parse(typing)
+  line = prompt + parse(@editor.visible_text())
   var rows = wrap.rows(line, client.width).map(row => draw(row, client.colors))
   if line.last()?.char == '\n' { rows.push("") }
   rows

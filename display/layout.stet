@@ -71,10 +71,7 @@ pub fn first_row(cells: [Cell], width: Width) -> Row {
   claim terminates
 
   match cells[0].place {
-    :as_written => {
-      row = wrap.first_row(cells, width)
-      Row { end: row.end, next: row.next }
-    }
+    :as_written => wrap.first_row(cells, width)
     :paragraph_start | :item_start => prose.opening_row(cells, width)
     :in_paragraph(margin) => prose.later_row(cells, width, margin)
     :fixed_start(_) | :fixed => fixed.first_row(cells, width)
@@ -158,9 +155,10 @@ proof fn later_text_does_not_change_a_row(lines: [Cell], after: [Cell], width: W
   claim first_row(lines + after, width) == first_row(lines, width)
 
   wrap.later_text_does_not_change_a_row(lines, after, width)
+  wrap.later_text_does_not_change_a_break(lines, after, width)
   prose.later_text_does_not_change_a_row(lines, after, width)
   fixed.later_text_does_not_change_a_row(lines, after, width)
   if lines[0].place is :in_paragraph(margin) and 2 * margin < width {
-    wrap.later_text_does_not_change_a_row(lines, after, width - margin)
+    wrap.later_text_does_not_change_a_break(lines, after, width - margin)
   }
 }

@@ -160,12 +160,12 @@ pub fn opening_row(cells: [Cell], width: Width) -> Row {
   lead = lead_of(cells)
   if 2 * lead >= width {
     indent = indent_of(cells)
-    row = wrap.first_row(cells[indent..], width)
+    row = wrap.first_break(cells[indent..], width)
     return Row { start: indent, end: indent + row.end, next: indent + row.next }
   }
 
   proof a_lead_has_a_column_for_each_cell(cells[..lead])
-  row = wrap.first_row(cells[lead..], width - lead)
+  row = wrap.first_break(cells[lead..], width - lead)
   Row { end: lead + row.end, next: lead + row.next }
 }
 
@@ -191,6 +191,6 @@ pub fn later_row(cells: [Cell], width: Width, margin: Size) -> Row {
   claim result.start == 0 and result.padding == if 2 * margin >= width { 0 } else { margin }
 
   padding = if 2 * margin >= width { 0 } else { margin }
-  row = wrap.first_row(cells, width - padding)
+  row = wrap.first_break(cells, width - padding)
   Row { padding, end: row.end, next: row.next }
 }

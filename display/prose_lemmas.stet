@@ -63,8 +63,8 @@ pub proof fn later_text_does_not_change_a_row(lines: [Cell], after: [Cell], widt
   prove indent_of(lines + after) == indent
   prove lead_of(lines + after) == lead
   if 2 * lead >= width {
-    wrap.later_text_does_not_change_a_row(lines[indent..], after, width)
+    wrap.later_text_does_not_change_a_break(lines[indent..], after, width)
   } else {
-    wrap.later_text_does_not_change_a_row(lines[lead..], after, width - lead)
+    wrap.later_text_does_not_change_a_break(lines[lead..], after, width - lead)
   }
 }

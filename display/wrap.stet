@@ -3,6 +3,7 @@
 import unicode
 import ../protocol/negotiation { Width }
 import ./cells { Cell }
+import ./row { Row }
 
 // A row shows the cells before `end`. The next begins at `next`, past the spaces or the line break
 // between them.
@@ -20,7 +21,7 @@ pub spec fn rows_of(cells: [Cell], width: Width) -> [[Cell]] {
 
   if cells.is_empty() { return [] }
   row = first_row(cells, width)
-  [cells[..row.end]] + rows_of(cells[row.next..], width)
+  [cells[row.start..row.end]] + rows_of(cells[row.next..], width)
 }
 
 // Every row fits, and is only one row.
@@ -43,7 +44,13 @@ pub proof fn rows_lose_nothing(cells: [Cell], width: Width) {
   if not cells.is_empty() {
     row = first_row(cells, width)
     rows_lose_nothing(cells[row.next..], width)
+    prove ink_of(cells[..row.start]) == []
     prove ink_of(cells[row.end..row.next]) == []
+    prove cells
+      == cells[..row.start]
+        + cells[row.start..row.end]
+        + cells[row.end..row.next]
+        + cells[row.next..]
   }
 }
 
@@ -56,10 +63,66 @@ pub proof fn later_text_does_not_change_a_row(lines: [Cell], after: [Cell], widt
   require is_whole_lines(lines), not lines.is_empty(), lines.size + after.size <= Size.max_items()
 
   claim first_row(lines + after, width) == first_row(lines, width)
+
+  later_text_does_not_change_a_break(lines, after, width)
+  next = first_break(lines, width).next
+  if next < lines.size {
+    later_text_does_not_change_a_break(lines[next..], after, width)
+  }
+}
+
+pub proof fn later_text_does_not_change_a_break(lines: [Cell], after: [Cell], width: Width) {
+  require is_whole_lines(lines), not lines.is_empty(), lines.size + after.size <= Size.max_items()
+
+  claim first_break(lines + after, width) == first_break(lines, width)
+}
+
+// A line's indent is dropped if its first word doesn't fit after it.
+pub fn first_row(cells: [Cell], width: Width) -> Row {
+  require not cells.is_empty()
+
+  claim result.padding == 0 and result.ending == :whole
+  claim result.start <= result.end <= result.next and 0 < result.next <= cells.size
+
+  // Only a whole indent is dropped, and only if the word after it wouldn't have fitted.
+  claim if result.start > 0 {
+    result.start == end_of_spaces(cells, 0)
+      and result.start < end_of_line(cells)
+      and every end in result.start + 1..=cells.size {
+        if end == cells.size or is_blank(cells[end]) { width_of(cells[..end]) > width }
+      }
+  }
+
+  // The rest is broken like any other text.
+  claim first_break(cells[result.start..], width) is Break { end, next }
+    and result.end == result.start + end
+    and result.next == result.start + next
+
+  // A row is only empty if its line has nothing but spaces.
+  claim if result.end == result.start {
+    every i in 0..end_of_line(cells) { cells[i].char == ' ' }
+  }
+
+  claim never panics
+  claim terminates
+
+  first = first_break(cells, width)
+  is_only_indent = first.end == 0 and first.next < cells.size and cells[first.next - 1].char == ' '
+  if not is_only_indent { return Row { end: first.end, next: first.next } }
+
+  start = first.next
+  rest = first_break(cells[start..], width)
+  Row { start, end: start + rest.end, next: start + rest.next }
+}
+
+// Whether the indent is dropped from the line that this text ends in.
+pub fn drops_last_indent(cells: [Cell], width: Width) -> Bool {
+  start = if cells.find_last_where(cell => cell.char == '\n') is some(at) { at + 1 } else { 0 }
+  start < cells.size and first_row(cells[start..], width).start > 0
 }
 
 // Breaks at the last space that fits. A word is only split if it's wider than a whole row.
-pub fn first_row(cells: [Cell], width: Width) -> Break {
+pub fn first_break(cells: [Cell], width: Width) -> Break {
   require not cells.is_empty()
 
   claim result.end <= result.next and 0 < result.next <= cells.size
@@ -69,11 +132,6 @@ pub fn first_row(cells: [Cell], width: Width) -> Break {
   // Nothing that could be seen is skipped, and nor is an empty line.
   claim every i in result.end..result.next { is_blank(cells[i]) }
   claim every i in result.end..result.next - 1 { cells[i].char != '\n' }
-
-  // A row is only empty if its line has nothing but spaces.
-  claim if result.end == 0 {
-    every i in 0..end_of_line(cells) { cells[i].char == ' ' }
-  }
 
   // A word is only split if it fills a row by itself.
   claim if result.end == result.next and result.end < cells.size {
@@ -166,7 +224,7 @@ pub fn rows(cells: [Cell], width: Width) -> List<[Cell]> {
     invariant found + rows_of(rest, width) == rows_of(cells, width)
 
     row = first_row(rest, width)
-    found.push(rest[..row.end])
+    found.push(rest[row.start..row.end])
     rest = rest[row.next..]
   }
 

@@ -9,7 +9,7 @@ test wrapped {
   "a dark and narrow hall", 10 => ["a dark and", "narrow", "hall"]
   "a dark   hall", 7           => ["a dark", "hall"]
   "  a  map\n\n  here\n", 10   => ["  a  map", "", "  here"]
-  "  cavern", 6                => ["", "cavern"]
+  "  cavern", 6                => ["cavern"]
   "full   \nnext", 4           => ["full", "next"]
   "an antechamber is", 5       => ["an", "antec", "hambe", "r is"]
   "龍の洞窟", 5                => ["龍の", "洞窟"]
