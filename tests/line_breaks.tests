@@ -60,10 +60,10 @@ fn with_line_feeds(pieces: [Piece]) -> Text {
 }
 
 // Returns what a client with colors gets for the text as a message, an interruption and a prompt.
-fn sent(layout: Layout, text: Str) -> Text {
+fn sent(layout: Layout, text: Str, width: u16 = 40) -> Text {
   var session = Session.new(10)
   _ = session.receive(concat([[255, 251, 24, 255, 250, 24, 0], "ansi", [255, 240]]))
-  _ = session.receive([255, 250, 31, 0, 40, 100, 0, 255, 240])
+  _ = session.receive(concat([[255, 250, 31], width.be_bytes(), [100, 0, 255, 240]]))
   session.mark_sent(session.output().size)
   session.write_as(layout, text)
   session.interrupt_as(layout, text)
@@ -106,7 +106,9 @@ test "two words with any line breaks between them are never shown as one" (
 ) {
   if not gap.any(piece => piece is :carriage_return | :line_break(_)) { return }
   text = "A{gap.map(piece => text_of(piece)).join("")}Z"
-  words = sent(layout, text).replace("\r\n", " ")
+
+  // The window is wide enough that no fixed line is cut off.
+  words = sent(layout, text, 32_000).replace("\r\n", " ")
   expect words.count("A") == 3 and words.count("Z") == 3
   expect not words.words().any(word => word.has('A') and word.has('Z'))
 }
