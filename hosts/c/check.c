@@ -134,7 +134,7 @@ static void check_answers(size_t size) {
 }
 
 // Half of this item is its indent. It would take minutes if each row cost as much as its margin.
-static void check_deep_item(size_t size) {
+static void check_deep_item(telnet_Layout layout, size_t size) {
   uint8_t *text = malloc(size);
   EXPECT(text);
   memset(text, ' ', size / 2);
@@ -143,8 +143,25 @@ static void check_deep_item(size_t size) {
 
   telnet_Session session;
   telnet_Session_new(100, &session);
-  telnet_Session_interrupt_as(&session, telnet_Layout_prose, (telnet_Bytes){text, size});
+  telnet_Session_interrupt_as(&session, layout, (telnet_Bytes){text, size});
   EXPECT(drain(&session, 'z') == size - size / 2);
+  telnet_drop_Session(&session);
+  free(text);
+}
+
+// One run of CRs comes before an LF. It would take minutes if each CR looked for the end of its run.
+static void check_returns(size_t size) {
+  uint8_t *text = malloc(size);
+  EXPECT(text);
+  memset(text, '\r', size);
+  text[0] = 'a';
+  memcpy(text + size - 2, "\nb", 2);
+
+  telnet_Session session;
+  telnet_Session_new(100, &session);
+  drain(&session, 0);
+  telnet_Session_write(&session, (telnet_Bytes){text, size});
+  EXPECT(sends(&session, BYTES("a\r\nb\r\n")));
   telnet_drop_Session(&session);
   free(text);
 }
@@ -235,11 +252,14 @@ int main(int argc, char **argv) {
     check_long_message(layout, "a \033[38;2;255;135;0mmaze\033[0m of twisty passages ", size);
     check_long_message(layout, "z", size);
     check_long_message(layout, "z\n", size);
+    check_long_message(layout, "z\r\r\033[m\r\xe2\x80\xa8", size);
+    check_deep_item(layout, size);
   }
 
+  check_long_message(telnet_Layout_as_written, "\t\t\t\t\t\t\t\t\t\tz\r", size);
   check_long_message(telnet_Layout_prose, "- z\n\n", size);
   check_long_message(telnet_Layout_fixed, "z\n", size);
-  check_deep_item(size);
+  check_returns(size);
   check_waiting_map(size);
   check_answers(size);
   check_repeats(size, 2);
