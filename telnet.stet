@@ -456,7 +456,8 @@ fn Session.receive_byte(edit self, byte: u8) -> Input? {
   none
 }
 
-fn Session.type_key(edit self, key: u8) -> Input? {
+// This runs for every byte, and a call would make receiving a third slower.
+inline fn Session.type_key(edit self, key: u8) -> Input? {
   was_secret = @editor.is_secret
   input = @editor.push(key) else {
     if @editor.has_visible_text() { @cursor = @cursor_after_typing() }

@@ -180,6 +180,8 @@ fn LineEditor.keep(edit self, byte: u8) {
 
 // A control character is never part of a key's code, so that Enter always works.
 fn LineEditor.skips_as_key_code(edit self, byte: u8) -> Bool {
+  if @key_code == :outside and byte != escape { return false }
+
   (next, is_skipped): (KeyCode, Bool) = match @key_code {
     _ if byte == escape => (:after_escape, true)
     :after_escape if byte == '[' => (:after_bracket, true)
