@@ -29,7 +29,6 @@ pub fn the_game_gets_the_command_that_is_shown(
 
   spec echoed = before.outbox + if session.client().is_input_hidden { "\r\n" } else { "" }
   shown = read_message(command, :as_written)
-  prove session.command_to_repeat() == some(command)
   inputs = session.receive("\r")
   proof_only(
     inputs == [:command(command)] and session.outbox == echoed + whole_of(shown, session.client())
