@@ -59,6 +59,18 @@ test "a key is left out of a command, and the typing after it is kept" {
   expect inputs == [:command("bid 100"), :command("ne"), :command("pay 5$")]
 }
 
+test "some keys can't be told from typing, and Ctrl-W doesn't erase" {
+  var session = playing(40, 5)
+  expect session.enter("\u{1b}Alook") == [:command("Alook")]
+  expect session.enter("\u{1b}Open door") == [:command("en door")]
+  expect session.enter("kill rat\u{17}orc") == [:command("kill ratorc")]
+}
+
+test "LF CR is two line endings" {
+  var session = playing(40, 5)
+  expect session.enter("n\n\rs") == [:command("n"), :command(""), :command("s")]
+}
+
 test "a key doesn't cut a password short" {
   var session = connected(40, 5)
   session.hide_input(true)
@@ -68,6 +80,19 @@ test "a key doesn't cut a password short" {
 test "a command may be just as long as the limit" {
   var session = Session.new(5)
   expect session.receive("north\nnorths\n") == [:command("north"), :too_long]
+}
+
+test "a line that was once too long is only rescued by erasing all of it at once" {
+  var session = Session.new(12)
+  too_many = "x".repeat(13)
+  expect session.enter("{too_many}{"\u{7f}".repeat(13)}look") == [:too_long]
+  erase_line = each<List<u8>>([0x15], [255, 244], [255, 248])
+  expect session.receive(concat([too_many, erase_line, "look\r\n"])) == [:command("look")]
+}
+
+test "with a limit of 0, only an empty line reaches the game" {
+  var session = Session.new(0)
+  expect session.enter("") == [:command("")] and session.enter("x") == [:too_long]
 }
 
 test "bytes that aren't UTF-8 can't make a command longer than the limit" {
@@ -175,6 +200,15 @@ test "a half-typed command is redrawn with the prompt" {
   session.write("It rains.")
   expect session.shown() == "|It rains.|> loo$"
   expect session.receive("k\r\n") == [:command("look")]
+}
+
+test "half of a character is redrawn as U+FFFD, but reaches the game whole" {
+  var session = playing(40, 5)
+  _ = session.flush()
+  _ = session.receive(concat(["say caf", [0xc3]]))
+  session.interrupt("Hi")
+  expect session.shown() == "|Hi|> say caf\u{fffd}$"
+  expect session.receive([0xa9, '\r', '\n']) == [:command("say café")]
 }
 
 test "a message leaves the row of a redrawn command that has since been hidden or erased" {
@@ -309,6 +343,15 @@ test "an interruption's rows count toward the screenful" {
 test "q drops the paused text" {
   var session = paused()
   expect session.receive("{each("q", " Q ")}\r\n") == [] and session.shown() == "> $"
+}
+
+test "any kind of space makes a blank line, but only spaces and tabs may stand around q" {
+  var session = playing(40, 5)
+  session.write(numbered("L", 9))
+  expect session.shown() == "L1|L2|L3|L4|{more}"
+  expect session.enter("\u{a0}q") == [:command("\u{a0}q")] and session.shown() == more
+  expect session.enter("\u{3000}") == [] and session.shown() == "L5|L6|L7|L8|{more}"
+  expect session.enter("\tQ\t") == [] and session.shown() == "> $" and session.paused_size() == 0
 }
 
 test "a line that only has a q in it doesn't drop the paused text" {
@@ -464,6 +507,23 @@ test "text resumes in its own color, wrapped to the window as it is then" {
   _ = session.flush()
   _ = session.receive("\r\n")
   expect session.shown() == "^[0;32mof this low and winding tunnel.^[0m|"
+}
+
+test "text resumes with no codes once the client has withdrawn its terminal's type" {
+  var session = connected(40, 5, "xterm")
+  session.set_prompt("> ")
+  session.write("\u{1b}[31m{numbered("L", 6)}")
+  red_rows = List.filled_by(4, at => "^[0;31mL{at + 1}^[0m|").join("")
+  expect session.shown() == "{red_rows}^[0;7m[Enter: more, q: stop]^[0m $"
+  expect session.receive([255, 252, 24]) == [] and session.flush() == [255, 254, 24]
+  expect session.enter("") == [] and session.shown() == "L5|L6|> $"
+}
+
+test "text resumes in pages of 24 rows once the client has withdrawn its window's size" {
+  var session = reading_scroll()
+  expect session.receive([255, 252, 31]) == [] and session.flush() == [255, 254, 31]
+  rest = List.filled_by(16, at => "L{at + 5}|").join("")
+  expect session.enter("") == [] and session.shown() == "{rest}> $"
 }
 
 // Returns a session with the prompt "> ", whose player has just entered a command.
@@ -671,6 +731,16 @@ test "an indent adds no row to an interruption or a prompt, or to what a page co
   expect session.shown().starts_with("{line.trim()}|L1|L2|L3|{line.trim()}|> ")
 }
 
+test "an indent that the prompt has dropped by itself counts for no row once typing follows" {
+  var session = playing(24, 8)
+  word = "x".repeat(23)
+  session.set_prompt("  {word}")
+  expect session.shown() == "{word}$"
+  _ = session.receive("a")
+  session.write(numbered("L", 9))
+  expect session.shown() == "|L1|L2|L3|L4|L5|L6|[Enter: more, q: stop] a$"
+}
+
 // Returns the page that answers a command, when the next has been half typed in the same packet.
 fn page_after_typing(typing: Str) -> Text {
   var session = connected(40, 5)
@@ -799,6 +869,17 @@ test "a password that's entered during a pause isn't sent back" {
   (answer, enter) = each((do_echo, "|"), (dont_echo, ""))
   expect session.receive(concat([answer, "xyzzy\r\n"])) == [:command("xyzzy")]
   expect session.shown() == "{enter}{more}"
+}
+
+test "during a pause, a blank line or q is for the pager even while typing is hidden" {
+  var session = playing(40, 5)
+  session.write(numbered("L", 9))
+  expect session.shown() == "L1|L2|L3|L4|{more}"
+  session.hide_input(true)
+  expect session.flush() == [255, 251, 1] and session.receive(do_echo) == []
+  expect session.enter("") == [] and session.shown() == "|L5|L6|L7|L8|{more}"
+  expect session.enter("q") == [] and session.shown() == "|> $" and session.paused_size() == 0
+  expect session.enter("q") == [:command("q")]
 }
 
 // These are пароль and секрет in Windows-1251.
