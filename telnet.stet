@@ -6,7 +6,7 @@ must not panic
 
 // This file has the library's calls. Their work is done in session/, and the rules that span
 // several of them are in laws/.
-part session/input, session/output, session/prompt
+part session/input, session/enter, session/output, session/prompt
 part laws/terms, laws/commands, laws/negotiation, laws/password, laws/pause, laws/repeat
 
 import ./display/cells { Cell, draw, drawing_of, parse }

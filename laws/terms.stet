@@ -24,18 +24,34 @@ spec fn fits(input: Input, max_size: Int) -> Bool {
   if input is :command(line) { line.size <= max_size } else { true }
 }
 
-// The two lines that are for the pager.
-spec fn is_quit(input: Input) -> Bool {
+spec fn Session.is_enter(self, byte: u8) -> Bool {
+  @decoder.state == :typing and @editor.is_ended_by(byte)
+}
+
+// The output once Enter has begun a new row. A client that shows typing does that by itself.
+spec fn Session.outbox_after_enter(self) -> [u8] {
+  @outbox + if @client().is_input_hidden { "\r\n" } else { "" }
+}
+
+fn is_quit(input: Input) -> Bool {
   input is :command(line) and (line.trim() == "q" or line.trim() == "Q")
 }
 
-spec fn is_blank(input: Input) -> Bool { input is :command(line) and line.is_blank() }
-
+fn is_blank_line(input: Input) -> Bool { input is :command(line) and line.is_blank() }
 fn is_repeat(input: Input) -> Bool { input is :command(line) and line.trim() == "!" }
+
+fn Session.is_for_pager(self, input: Input) -> Bool {
+  @is_paused() and (is_quit(input) or is_blank_line(input))
+}
+
+// The command that this line would repeat, if any.
+fn Session.command_repeated_by(self, input: Input, is_secret: Bool) -> Text? {
+  if is_repeat(input) and not is_secret { @history.last } else { none }
+}
 
 // The command that Enter would repeat now, if any.
 fn Session.command_to_repeat(self) -> Text? {
-  if is_repeat(@editor.line()) and not @editor.is_secret { @history.last } else { none }
+  @command_repeated_by(@editor.line(), @editor.is_secret)
 }
 
 spec data Received { session: Session, inputs: List<Input> }
@@ -55,6 +71,15 @@ spec fn Session.after_bytes(self, bytes: [u8]) -> Received? {
 fn Session.after_byte(self, byte: u8) -> (Session, Input?)? {
   var session = copy self
   input = session.receive_byte(byte)
+  (session, input)
+}
+
+fn Session.after_enter(self, line: Input, is_secret: Bool) -> (Session, Input?)? {
+  proved require @editor.is_empty()
+  proved require if line is :command(text) { text.size <= @editor.max_size and is_clean(text) }
+
+  var session = copy self
+  input = session.finish_line(line, is_secret)
   (session, input)
 }
 

@@ -4,23 +4,6 @@ part of telnet
 
 fn Session.is_paused(self) -> Bool { @pager.size() > 0 }
 
-// Draws the next page of all that's paused, once a blank line has been entered.
-fn Session.turn_page(edit self) {
-  proved require @pager.rows_used == 0 and @editor.is_empty()
-
-  spec text = (old @pager).held()
-  spec rows = page_rows(old @prompt, "", (old self).client())
-  spec room = Room { left: rows, page_rows: rows }
-
-  claim @outbox == old @outbox + page_of(text, @client(), room)
-  claim @pager.newer() == rest_of(text, @client().width, room) and @pager.older().is_empty()
-  claim @pager.rows_used == row_count_of(text, @client().width, room)
-  claim text.is_empty() or @pager.held().size < text.size
-
-  @pager.bring_back()
-  @fill_page()
-}
-
 // Draws the pager's newer text until the page has no room for what comes next.
 fn Session.fill_page(edit self) {
   spec room = room_after(old @pager.rows_used, (old self).page_size())
