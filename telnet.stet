@@ -10,13 +10,13 @@ part session/input, session/enter, session/output, session/prompt
 part laws/terms, laws/commands, laws/negotiation, laws/password, laws/pause, laws/repeat
 
 import ./display/cells { Cell, draw, drawing_of, parse }
+import ./display/input_line { InputLine }
 import ./display/layout { Layout, first_row, read_message, rows_of }
 import ./display/page {
   Room, a_fixed_message_is_never_split, can_begin, page_of, rest_of, room_after, row_count_of,
   whole_of,
 }
 import ./display/pager { PageSize, Pager }
-import ./display/wrap
 import ./protocol/history { History }
 import ./protocol/line_editor { Input, LineEditor, is_clean }
 import ./protocol/negotiation { Client, Height, Negotiation, answer_to, max_window_size }
@@ -121,7 +121,7 @@ export fn Session.write_as(edit self, layout: Layout, text: [u8]) {
   spec before = old self
   spec added = read_message(text, layout)
 
-  spec used = before.rows_used_after(before.input_rows())
+  spec used = before.rows_used_after(before.input_height())
   spec room = room_after(used, before.page_size())
   spec waits =
     not before.pager.newer().is_empty() or (before.is_paused() and not can_begin(added, room))
@@ -139,7 +139,7 @@ export fn Session.write_as(edit self, layout: Layout, text: [u8]) {
 
   // Otherwise as many of its rows are sent as the page has room for, and the rest is paused.
   claim if not waits and not added.is_empty() {
-    @outbox == before.outbox + new_row(before.input_rows()) + page_of(added, @client(), room)
+    @outbox == before.outbox + new_row(before.input_height()) + page_of(added, @client(), room)
       and @pager.newer() == rest_of(added, @client().width, room)
       and @pager.rows_used == used + row_count_of(added, @client().width, room)
       and @cursor == :on_empty_row
@@ -179,9 +179,9 @@ export fn Session.interrupt_as(edit self, layout: Layout, text: [u8]) {
   claim if added.is_empty() {
     self == before
   } else {
-    spec left = before.input_rows()
-    @outbox == before.outbox + new_row(left) + whole_of(added, @client())
-      and @pager.rows_used == before.rows_used_after(left + rows_of(added, @client().width).size)
+    spec height = before.input_height()
+    @outbox == before.outbox + new_row(height) + whole_of(added, @client())
+      and @pager.rows_used == before.rows_used_after(height + rows_of(added, @client().width).size)
       and @cursor == :on_empty_row
   }
 
@@ -226,9 +226,9 @@ export fn Session.set_prompt(edit self, text: [u8]) {
   claim if @prompt == before.prompt or before.is_paused() {
     self == Session { ..before, prompt: @prompt }
   } else {
-    spec left = before.input_rows()
-    @outbox == before.outbox + new_row(left)
-      and @pager.rows_used == before.rows_used_after(left)
+    spec height = before.input_height()
+    @outbox == before.outbox + new_row(height)
+      and @pager.rows_used == before.rows_used_after(height)
       and @cursor == :on_empty_row
   }
 
@@ -283,18 +283,17 @@ export fn Session.show_prompt(edit self) {
   claim if before.cursor is :after_prompt(_) {
     self == before
   } else {
-    spec left = before.input_rows()
-    spec prompt = if before.is_paused() { more_prompt } else { before.prompt }
-    spec due = before.prompt_rows(prompt)
+    spec height = before.input_height()
+    spec due = before.input_line(if before.is_paused() { more_prompt } else { before.prompt })
     spec ending: [u8] = if @negotiation.speaks_telnet and not due.is_empty() {
       [255, 249]
     } else {
       []
     }
 
-    @outbox == before.outbox + new_row(left) + due.join("\r\n") + ending
-      and @pager.rows_used == before.rows_used_after(left)
-      and @cursor == :after_prompt(prompt_height(prompt, before.editor.visible_text(), @client()))
+    @outbox == before.outbox + new_row(height) + due.drawing(@client()) + ending
+      and @pager.rows_used == before.rows_used_after(height)
+      and @cursor == :after_prompt(due.height(@client().width))
   }
 
   claim @pager.has_text_of(before.pager)
@@ -303,11 +302,11 @@ export fn Session.show_prompt(edit self) {
 
   if @cursor is :after_prompt(_) { return }
   @leave_prompt()
-  rows = @prompt_rows(@current_prompt())
-  @cursor = :after_prompt(prompt_height(@current_prompt(), @editor.visible_text(), @client()))
-  if rows.is_empty() { return }
+  line = @input_line(@current_prompt())
+  @cursor = :after_prompt(line.height(@client().width))
+  if line.is_empty() { return }
 
-  @outbox.extend(rows.join("\r\n"))
+  @outbox.extend(line.drawing(@client()))
 
   // MUD clients hold back an unfinished row until this tells them that it's a prompt.
   if @negotiation.speaks_telnet { @outbox.extend([iac, go_ahead]) }

@@ -767,7 +767,7 @@ test "a half-typed word counts for all the rows that the client has shown" (
   session.set_prompt(" ".repeat(prompt_size))
   _ = session.flush()
   _ = session.receive(" ".repeat(indent) + "x".repeat(letters))
-  expect session.input_rows() >= (prompt_size + indent + letters).ceil_div(width)
+  expect session.input_height() >= (prompt_size + indent + letters).ceil_div(width)
 }
 
 // A player's screen, which knows only what it's sent. The story is in digits, which nothing else

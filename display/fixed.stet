@@ -33,8 +33,8 @@ pub fn mark(take lines: List<Cell>) -> List<Cell> {
 
 // Returns how much room a page needs before it shows a row that begins at this cell. A fixed
 // message that fits on a page by itself waits until there's room for all of it.
-pub fn room_needed(first: Cell, page_rows: Height) -> Height {
-  if first.place is :fixed_start(count) and count <= page_rows { count } else { 1 }
+pub fn room_needed(first: Cell, height_without_typing: Height) -> Height {
+  if first.place is :fixed_start(count) and count <= height_without_typing { count } else { 1 }
 }
 
 pub fn first_row(cells: [Cell], width: Width) -> Row {

@@ -9,18 +9,18 @@ import ./pager { PageSize }
 import ./row { cells_of }
 import ./wrap { is_whole_lines }
 
-// There's room for `left` more rows, on a page that has `page_rows` in all if nothing is typed.
-pub spec data Room { left: Int, page_rows: Height }
+// There's room for `left` more rows. The page's height is as in `PageSize`.
+pub spec data Room { left: Int, height_without_typing: Height }
 
 pub spec fn room_after(rows_used: Int, page: PageSize) -> Room {
-  Room { left: page.rows - rows_used, page_rows: page.rows_without_typing }
+  Room { left: page.height - rows_used, height_without_typing: page.height_without_typing }
 }
 
 spec fn after_row(room: Room) -> Room { Room { ..room, left: room.left - 1 } }
 
 // Whether the text has a first row, and it can be shown now.
 pub spec fn can_begin(text: [Cell], room: Room) -> Bool {
-  not text.is_empty() and room.left >= room_needed(text[0], room.page_rows)
+  not text.is_empty() and room.left >= room_needed(text[0], room.height_without_typing)
 }
 
 pub spec fn lines_of(rows: [[Cell]], colors: Colors) -> [u8] {
@@ -91,7 +91,7 @@ pub proof fn only_a_fixed_message_ends_a_page_early(text: [Cell], width: Width, 
 
   claim count == min(max(room.left, 0), rows_of(text, width).size)
     or (rest.first()?.place is some(:fixed_start(lines))
-      and room.left - count < lines <= room.page_rows)
+      and room.left - count < lines <= room.height_without_typing)
 
   if can_begin(text, room) {
     only_a_fixed_message_ends_a_page_early(
@@ -111,7 +111,7 @@ pub proof fn a_fixed_message_is_never_split(
   room: Room,
 ) {
   require is_whole_lines(before), is_whole_lines(message), is_message(message)
-  require line_count_of(message) <= room.page_rows
+  require line_count_of(message) <= room.height_without_typing
   require before.size + message.size + after.size <= Size.max_items()
   decreases before.size
 

@@ -15,11 +15,11 @@ pub type RowCount = Int where 0 <= it <= max_window_size
 
 // A half-typed command can leave a page with fewer rows. Whether a fixed message fits on a page is
 // judged without it, since the next page begins with nothing typed.
-pub data PageSize { rows: Height, rows_without_typing: Height }
+pub data PageSize { height: Height, height_without_typing: Height }
 
 // Whether a row that begins at this cell can be shown after so many others.
 pub fn PageSize.has_room_for(self, first: Cell, rows_used: Int) -> Bool {
-  rows_used <= @rows - room_needed(first, @rows_without_typing)
+  rows_used <= @height - room_needed(first, @height_without_typing)
 }
 
 pub type Pager {

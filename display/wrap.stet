@@ -115,12 +115,6 @@ pub fn first_row(cells: [Cell], width: Width) -> Row {
   Row { start, end: start + rest.end, next: start + rest.next }
 }
 
-// Whether the indent is dropped from the line that this text ends in.
-pub fn drops_last_indent(cells: [Cell], width: Width) -> Bool {
-  start = if cells.find_last_where(cell => cell.char == '\n') is some(at) { at + 1 } else { 0 }
-  cells.get(start)?.char == ' ' and first_row(cells[start..], width).start > 0
-}
-
 // Breaks at the last space that fits. A word is only split if it's wider than a whole row.
 pub fn first_break(cells: [Cell], width: Width) -> Break {
   require not cells.is_empty()

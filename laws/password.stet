@@ -210,5 +210,5 @@ fn Session.has_line_for_pager(self) -> Bool {
 
 // The laws compare these by real calls, since a proof can't suppose that its own calls return.
 fn Session.has_room_of(self, other: Session) -> Bool {
-  @page_size() == other.page_size() and @input_rows() == other.input_rows()
+  @page_size() == other.page_size() and @input_height() == other.input_height()
 }

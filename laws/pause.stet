@@ -40,12 +40,12 @@ pub fn typing_never_splits_a_fixed_message(take session: Session, text: [u8]) ->
   var idle = copy session
   idle.editor.erase_line()
   message = read_message(text, :fixed)
-  if message.count(cell => cell.char == '\n') > idle.page_size().rows { return proof_only(true) }
+  if message.count(cell => cell.char == '\n') > idle.page_size().height { return proof_only(true) }
 
   page = session.page_size()
-  prove page.rows_without_typing == idle.page_size().rows
-  input_rows = session.input_rows()
-  spec room = room_after(session.rows_used_after(input_rows), page)
+  prove page.height_without_typing == idle.page_size().height
+  input_height = session.input_height()
+  spec room = room_after(session.rows_used_after(input_height), page)
   proof a_fixed_message_is_never_split([], message, [], session.client().width, room)
   spec before = session
   session.write_as(:fixed, text)

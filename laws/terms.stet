@@ -15,9 +15,9 @@ spec fn Session.rows_used_after(self, more_rows: Int) -> Int {
   min(@pager.rows_used + more_rows, max_window_size)
 }
 
-// What's sent to get past a prompt of so many rows.
-spec fn new_row(prompt_rows: Int) -> [u8] {
-  if prompt_rows > 0 { "\r\n" } else { [] }
+// What's sent to get past the prompt and the typing.
+spec fn new_row(input_height: Int) -> [u8] {
+  if input_height > 0 { "\r\n" } else { [] }
 }
 
 spec fn fits(input: Input, max_size: Int) -> Bool {

@@ -24,8 +24,8 @@ inline fn Session.finish_line(edit self, take line: Input, is_secret: Bool) -> I
   // Only a blank line turns the page. That page has nothing typed on it, so it has room for
   // whatever was waiting. Later messages then wait behind all that's left.
   claim if before.is_paused() and is_blank_line(entered) {
-    spec rows = page_rows(before.prompt, "", before.client())
-    spec room = Room { left: rows, page_rows: rows }
+    spec height = page_height(before.prompt, "", before.client())
+    spec room = Room { left: height, height_without_typing: height }
     result is none
       and @outbox == echoed + page_of(text, @client(), room)
       and @pager.newer() == rest_of(text, @client().width, room)
@@ -92,8 +92,8 @@ fn Session.turn_page(edit self) {
   proved require @pager.rows_used == 0 and @editor.is_empty()
 
   spec text = (old @pager).held()
-  spec rows = page_rows(old @prompt, "", (old self).client())
-  spec room = Room { left: rows, page_rows: rows }
+  spec height = page_height(old @prompt, "", (old self).client())
+  spec room = Room { left: height, height_without_typing: height }
 
   claim @outbox == old @outbox + page_of(text, @client(), room)
   claim @pager.newer() == rest_of(text, @client().width, room) and @pager.older().is_empty()

@@ -30,29 +30,37 @@ fn Session.fill_page(edit self) {
 
 // The prompt and the player's typing count, since the next row would leave them on the screen.
 fn Session.has_room_for(self, first: Cell) -> Bool {
-  @page_size().has_room_for(first, @pager.rows_used + @input_rows())
+  @page_size().has_room_for(first, @pager.rows_used + @input_height())
 }
 
 fn Session.page_size(self) -> PageSize {
-  claim result.rows == page_rows(@prompt, @editor.visible_text(), @client())
-  claim result.rows_without_typing == page_rows(@prompt, "", @client())
+  claim result.height == page_height(@prompt, @editor.visible_text(), @client())
+  claim result.height_without_typing == page_height(@prompt, "", @client())
 
   typing = @editor.visible_text()
-  rows_without_typing = page_rows(@prompt, "", @client())
-  rows = if typing.is_empty() { rows_without_typing } else { page_rows(@prompt, typing, @client()) }
-  PageSize { rows, rows_without_typing }
+  height_without_typing = page_height(@prompt, "", @client())
+  height = if typing.is_empty() {
+    height_without_typing
+  } else {
+    page_height(@prompt, typing, @client())
+  }
+
+  PageSize { height, height_without_typing }
 }
 
 // A page leaves room for either prompt, with this typing after it. But it has a row however small
 // the window is, so that Enter always gets somewhere.
-fn page_rows(prompt: [Cell], typing: Str, client: Client) -> Height {
-  spec tallest =
-    max(prompt_height(prompt, typing, client), prompt_height(more_prompt, typing, client))
+fn page_height(prompt: [Cell], typing: Str, client: Client) -> Height {
+  spec tallest = max(
+    InputLine.new(prompt, typing).height(client.width),
+    InputLine.new(more_prompt, typing).height(client.width),
+  )
 
   claim if tallest < client.height { result + tallest == client.height } else { result == 1 }
 
-  reserved = max(prompt_height(prompt, typing, client), prompt_height(more_prompt, typing, client))
-  max(client.height - reserved, 1)
+  for_game = InputLine.new(prompt, typing).height(client.width)
+  for_pager = InputLine.new(more_prompt, typing).height(client.width)
+  max(client.height - max(for_game, for_pager), 1)
 }
 
 fn Session.draw_row(edit self, row: [Cell]) {
