@@ -193,26 +193,7 @@ export fn Session.interrupt_as(edit self, layout: Layout, text: [u8]) {
   if message.is_empty() { return }
 
   @leave_prompt()
-  width = @client().width
-  var rest: [Cell] = message, row_count = 0
-  spec all_sent = @outbox + whole_of(message, @client())
-  while not rest.is_empty() {
-    invariant @outbox + whole_of(rest, @client()) == all_sent
-    invariant row_count + rows_of(rest, width).size == rows_of(message, width).size
-
-    row = first_row(rest, width)
-
-    // Most rows add nothing to their text, and needn't be copied.
-    if row.padding == 0 and row.ending == :whole {
-      @draw_row(rest[row.start..row.end])
-    } else {
-      @draw_row(row.cells(rest))
-    }
-
-    rest = rest[row.next..]
-    row_count += 1
-  }
-
+  row_count = @draw_whole(message)
   @pager.count_rows(row_count)
 }
 

@@ -1,4 +1,4 @@
-// Draws the rows of messages, and stops when the page is full.
+// Draws the rows of messages, and works out how many a page has room for.
 
 part of telnet
 
@@ -26,6 +26,34 @@ fn Session.fill_page(edit self) {
 
     @draw_row(@pager.next_row(client.width, page) else break)
   }
+}
+
+// Draws all of a message, whatever room there is, and returns how many rows it took.
+fn Session.draw_whole(edit self, message: [Cell]) -> Size {
+  claim @outbox == old @outbox + whole_of(message, @client())
+  claim result == rows_of(message, @client().width).size
+
+  width = @client().width
+  var rest: [Cell] = message, row_count = 0
+  spec all_sent = @outbox + whole_of(message, @client())
+  while not rest.is_empty() {
+    invariant @outbox + whole_of(rest, @client()) == all_sent
+    invariant row_count + rows_of(rest, width).size == rows_of(message, width).size
+
+    row = first_row(rest, width)
+
+    // Most rows add nothing to their text, and needn't be copied.
+    if row.padding == 0 and row.ending == :whole {
+      @draw_row(rest[row.start..row.end])
+    } else {
+      @draw_row(row.cells(rest))
+    }
+
+    rest = rest[row.next..]
+    row_count += 1
+  }
+
+  row_count
 }
 
 // The prompt and the player's typing count, since the next row would leave them on the screen.
