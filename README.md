@@ -129,7 +129,7 @@ Hidden lines are left out of all this. So `!` never shows a hidden password, and
 - **Some keys can't be told from typing.** A VT52's arrow keys each leave a letter in the command, so Up and `look` give `Alook`. Escape pressed before `O` or `[` is taken for the start of a key, so Escape and `Open door` give `en door`.
 
 ## What's proved
-Each call's claims are above its code, and the rules that span several calls are in laws/ and proved.stet. `stet prove --list-claims` lists them all.
+Each call's claims are above its code, and the rules that span several calls are in laws/ and laws/decoder.stet. `stet prove --list-claims` lists them all.
 
 Two jobs are only tested, and several of the rules below rely on them:
 - **Reading your text.** A message or prompt that has only printable ASCII and LFs is proved to be read as it is. If it has a color code, a tab or any other character, all that's proved is that no control character but LF is left in it. So it's only tested that color codes take up no width, that other kinds of line break count as LF, and that the right characters and colors are read. The rules about rows and words start from the text as it was read.

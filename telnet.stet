@@ -7,7 +7,8 @@ must not panic
 // This file has the library's calls. Their work is done in session/, and the rules that span
 // several of them are in laws/.
 part session/input, session/enter, session/output, session/prompt
-part laws/terms, laws/commands, laws/negotiation, laws/password, laws/pause, laws/repeat
+part laws/terms
+part laws/commands, laws/decoder, laws/negotiation, laws/password, laws/pause, laws/repeat
 
 import ./display/cells { Cell, draw, drawing_of, parse }
 import ./display/input_line { InputLine }
@@ -20,6 +21,7 @@ import ./display/pager { PageSize, Pager }
 import ./protocol/history { History }
 import ./protocol/line_editor { Input, LineEditor, is_clean }
 import ./protocol/negotiation { Client, Height, Negotiation, answer_to, max_window_size }
+import ./protocol/option { Option }
 import ./protocol/wire { Decoder, Verb, go_ahead, iac }
 
 // One player's connection.

@@ -90,7 +90,8 @@ pub spec fn rows_of(cells: [Cell], width: Width) -> [[Cell]] {
   [cells_of(row, cells)] + rows_of(cells[row.next..], width)
 }
 
-// In every layout, each row fits, and is only one row.
+// In every layout, each row fits, and is only one row. Prompts have no layout, so wrap.stet has
+// this and the next proof for them.
 pub proof fn rows_fit(cells: [Cell], width: Width) {
   decreases cells.size
 

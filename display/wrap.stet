@@ -24,7 +24,9 @@ pub spec fn rows_of(cells: [Cell], width: Width) -> [[Cell]] {
   [cells[row.start..row.end]] + rows_of(cells[row.next..], width)
 }
 
-// Every row fits, and is only one row.
+// Every row fits, and is only one row. This and the next proof are for prompts, and hold for any
+// cells. Those of the same names in layout.stet are about a message's rows, which depend on its
+// layout, and can be padded or cut off.
 pub proof fn rows_fit(cells: [Cell], width: Width) {
   decreases cells.size
 

@@ -55,3 +55,23 @@ pub fn replies_run_out(take session: Session, bytes: [u8]) -> Bool {
 
   replied <= 4000
 }
+
+// The last two are about a single option. The clients that cause loops are those that acknowledge
+// everything, even an acknowledgment. Whatever state we're in, and whatever such a client says
+// first, we reply at most once.
+pub fn a_client_that_always_agrees_cannot_loop(start: Option, first: Bool) -> Bool {
+  claim result
+
+  var option = copy start
+  reply = option.receive(first) else return true
+  option.receive(reply) is none
+}
+
+// A client that answers everything with a refusal gets at most two replies. The second is for one
+// that offers an option and then withdraws it.
+pub fn a_client_that_always_refuses_cannot_loop(start: Option, first: Bool) -> Bool {
+  claim result
+
+  var option = copy start
+  option.receive(first) is none or option.receive(false) is none or option.receive(false) is none
+}

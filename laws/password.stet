@@ -73,7 +73,7 @@ pub fn receive_shows_no_secret(
   byte: u8,
 ) -> ProofOnly<Bool> {
   proved require one.differs_only_in_secret(other)
-  proved require not (one.decoder.state == :typing and one.editor.is_ended_by(byte))
+  proved require not one.is_enter(byte)
   claim result
 
   _ = one.receive([byte])
@@ -83,12 +83,12 @@ pub fn receive_shows_no_secret(
 
 pub fn enter_shows_no_secret(take one: Session, take other: Session, byte: u8) -> ProofOnly<Bool> {
   proved require one.differs_only_in_secret(other)
-  proved require one.decoder.state == :typing and one.editor.is_ended_by(byte)
+  proved require one.is_enter(byte)
   claim result
 
   if one.has_line_for_pager() or other.has_line_for_pager() { return proof_only(true) }
   prove one.command_to_repeat() == other.command_to_repeat()
-  spec echoed = one.outbox + if one.client().is_input_hidden { "\r\n" } else { "" }
+  spec echoed = one.outbox_after_enter()
   repeated = read_message(one.command_to_repeat() else "", :as_written)
   _ = one.receive([byte])
   _ = other.receive([byte])
@@ -194,21 +194,9 @@ pub fn hide_input_shows_no_secret(
   proof_only(one.differs_only_in_secret(other))
 }
 
-fn is_in_line(key: u8) -> Bool { key is not '\r' | '\n' | 255 }
-
 spec fn Session.differs_only_in_secret(self, other: Session) -> Bool {
   @editor.differs_only_in_secret(other.editor)
     and @pager.has_text_of(other.pager)
     and @pager.rows_used == other.pager.rows_used
     and self == Session { ..other, editor: @editor, pager: @pager }
-}
-
-fn Session.has_line_for_pager(self) -> Bool {
-  :command(line) = @editor.line() else return false
-  @is_paused() and (line.is_blank() or line.trim() == "q" or line.trim() == "Q")
-}
-
-// The laws compare these by real calls, since a proof can't suppose that its own calls return.
-fn Session.has_room_of(self, other: Session) -> Bool {
-  @page_size() == other.page_size() and @input_height() == other.input_height()
 }

@@ -15,7 +15,7 @@ pub fn an_answer_never_waits_behind_older_text(
   claim result
 
   spec older = session.pager.held()
-  spec echoed = session.outbox + if session.client().is_input_hidden { "\r\n" } else { "" }
+  spec echoed = session.outbox_after_enter()
   repeated = read_message(session.command_to_repeat() else "", :as_written)
   answer = read_message(text, layout)
   inputs = session.receive("\r")

@@ -14,20 +14,21 @@ pub fn the_game_gets_the_command_that_is_shown(
   claim result
 
   [:command(command)] = session.receive("\r") else return proof_only(true)
-  if command.is_blank() or command.trim() == "!" { return proof_only(true) }
+  if is_blank_line(:command(command)) or is_repeat(:command(command)) { return proof_only(true) }
 
   prove session.history.last == some(command)
   spec before = session
   for key in keys {
     invariant session.decoder.state == :typing and not session.editor.is_secret
     invariant session.history == before.history and session.outbox == before.outbox
+    invariant session.negotiation == before.negotiation
 
     if not session.receive([key]).is_empty() { return proof_only(false) }
   }
 
   if not is_repeat(session.editor.line()) { return proof_only(true) }
 
-  spec echoed = before.outbox + if session.client().is_input_hidden { "\r\n" } else { "" }
+  spec echoed = before.outbox_after_enter()
   shown = read_message(command, :as_written)
   inputs = session.receive("\r")
   proof_only(

@@ -24,6 +24,9 @@ spec fn fits(input: Input, max_size: Int) -> Bool {
   if input is :command(line) { line.size <= max_size } else { true }
 }
 
+// Whether this byte can be typed without ending the line or beginning a Telnet command.
+fn is_in_line(key: u8) -> Bool { key is not '\r' | '\n' | 255 }
+
 spec fn Session.is_enter(self, byte: u8) -> Bool {
   @decoder.state == :typing and @editor.is_ended_by(byte)
 }
@@ -44,6 +47,8 @@ fn Session.is_for_pager(self, input: Input) -> Bool {
   @is_paused() and (is_quit(input) or is_blank_line(input))
 }
 
+fn Session.has_line_for_pager(self) -> Bool { @is_for_pager(@editor.line()) }
+
 // The command that this line would repeat, if any.
 fn Session.command_repeated_by(self, input: Input, is_secret: Bool) -> Text? {
   if is_repeat(input) and not is_secret { @history.last } else { none }
@@ -52,6 +57,11 @@ fn Session.command_repeated_by(self, input: Input, is_secret: Bool) -> Text? {
 // The command that Enter would repeat now, if any.
 fn Session.command_to_repeat(self) -> Text? {
   @command_repeated_by(@editor.line(), @editor.is_secret)
+}
+
+// The laws compare these by real calls, since a proof can't suppose that its own calls return.
+fn Session.has_room_of(self, other: Session) -> Bool {
+  @page_size() == other.page_size() and @input_height() == other.input_height()
 }
 
 spec data Received { session: Session, inputs: List<Input> }

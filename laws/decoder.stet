@@ -1,8 +1,11 @@
-// Rules that span several calls. Each function makes the real calls, and returns whether its rule
-// held. Those about a whole session are in laws/, where they can read its fields.
+// The decoder tells typing from Telnet's commands. Each function makes the real calls, and returns
+// whether its rule held.
+//
+// Two of these are close to laws in commands.stet, but neither says all of the other. These say
+// what the decoder reports, such as which request it was. Those say that the session then leaves
+// the line alone.
 
-import ./protocol/option { Option }
-import ./protocol/wire { Decoder, Verb }
+part of telnet
 
 // Between commands, every byte but 255 is typing.
 pub fn typing_gets_through(take decoder: Decoder, byte: u8) -> Bool {
@@ -39,23 +42,4 @@ pub fn a_subnegotiation_is_not_typing(take decoder: Decoder, payload: [u8]) -> B
   decoder.push(255) is none
     and decoder.push(240) is not some(:typed(_))
     and decoder.state == :typing
-}
-
-// The clients that cause loops are those that acknowledge everything, even an acknowledgment.
-// Whatever state we're in, and whatever such a client says first, we reply at most once.
-pub fn a_client_that_always_agrees_cannot_loop(start: Option, first: Bool) -> Bool {
-  claim result
-
-  var option = copy start
-  reply = option.receive(first) else return true
-  option.receive(reply) is none
-}
-
-// A client that answers everything with a refusal gets at most two replies. The second is for one
-// that offers an option and then withdraws it.
-pub fn a_client_that_always_refuses_cannot_loop(start: Option, first: Bool) -> Bool {
-  claim result
-
-  var option = copy start
-  option.receive(first) is none or option.receive(false) is none or option.receive(false) is none
 }
