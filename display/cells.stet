@@ -47,44 +47,67 @@ pub fn parse(bytes: [u8]) -> List<Cell> {
   }
 
   text = bytes.utf8_lossy()
-  var rest: Str = text, cells = List<Cell>(), style = Style {}, past_tab_stop = 0
-
-  // The last `cr_count` cells are breaks made by CRs, which only stay if more of a line follows.
-  var cr_count: Size = 0, is_line_begun = false
+  var rest: Str = text, cells = List<Cell>(), style = Style {}
+  var returns: Returns = :left_out, last_tab_stop: Size = 0
   while rest.next_char() is some(char) {
-    invariant cr_count <= cells.size
+    invariant last_tab_stop <= cells.size
     invariant if is_plain {
       cells.size <= bytes.size
-        and cr_count == 0
         and rest == bytes[cells.size..]
         and style == Style {}
         and every i, cell in cells { Int(cell.char) == bytes[i] and cell.style == Style {} }
     }
 
     if char == escape {
-      if take_code(edit rest) is some(parameters) { style.apply(parameters) }
+      if take_escape_sequence(edit rest) is some(parameters) { style.apply(parameters) }
     } else if char == '\r' {
-      if not is_line_begun { continue }
-      cells.push(Cell { char: '\n', style })
-      (cr_count, past_tab_stop) = (cr_count + 1, 0)
-    } else if is_line_break(char) {
-      cells.truncate(cells.size - cr_count)
-      cells.push(Cell { char: '\n', style })
-      (cr_count, is_line_begun, past_tab_stop) = (0, false, 0)
-    } else {
-      (cr_count, is_line_begun) = (0, true)
-      if char == '\t' {
-        cells.grow_by(tab_width - past_tab_stop, Cell { char: ' ', style })
-        past_tab_stop = 0
-      } else if not char.is_unsafe_to_print() {
-        cells.push(Cell { char, style })
-        past_tab_stop = (past_tab_stop + unicode.char_width(char)) % tab_width
+      if returns == :undecided {
+        returns = if leads_to_text(rest) { :breaks } else { :left_out }
       }
+
+      if returns == :breaks { cells.push(Cell { char: '\n', style }) }
+    } else if is_line_break(char) {
+      cells.push(Cell { char: '\n', style })
+      returns = :left_out
+    } else if char == '\t' {
+      cells.grow_by(columns_to_tab_stop(cells[last_tab_stop..]), Cell { char: ' ', style })
+      (returns, last_tab_stop) = (:undecided, cells.size)
+    } else {
+      if not char.is_unsafe_to_print() { cells.push(Cell { char, style }) }
+      returns = :undecided
     }
   }
 
-  cells.truncate(cells.size - cr_count)
   cells
+}
+
+// Returns how wide a tab is after these cells, which begin at a tab stop.
+fn columns_to_tab_stop(cells: [Cell]) -> Size {
+  var past_stop = 0
+  for cell in reverse cells {
+    if cell.char == '\n' { break }
+    past_stop = (past_stop + unicode.char_width(cell.char)) % tab_width
+  }
+
+  tab_width - past_stop
+}
+
+// What becomes of the CRs of a run. After text, that depends on what follows the run. It's decided
+// once, at the first CR, so that a long run isn't read over and over.
+type Returns = left_out | undecided | breaks
+
+// Whether the CRs and codes at the front are followed by more of a line.
+fn leads_to_text(text: Str) -> Bool {
+  var rest = text
+  while rest.next_char() is some(char) {
+    if char == escape {
+      _ = take_escape_sequence(edit rest)
+    } else if char != '\r' {
+      return not is_line_break(char)
+    }
+  }
+
+  false
 }
 
 fn is_line_break(char: Char) -> Bool {
@@ -92,7 +115,7 @@ fn is_line_break(char: Char) -> Bool {
 }
 
 // Removes what follows an ESC (ECMA-48), and returns its parameters if it's a style.
-fn take_code(edit rest: Str) -> Str? {
+inline fn take_escape_sequence(edit rest: Str) -> Str? {
   if rest.strip_prefix("[") is some(sequence) {
     (parameters, after) = unicode.split_prefix_where(sequence, char => char is ' '..='?')
     rest = after

@@ -25,8 +25,10 @@ test "an unfinished code stops at the end of its line" {
   expect redrawn("a{code}\nb{code}", :ansi16) == "a\nb"
 }
 
-test "control characters are left out, so that CR LF and LF CR are both one line break" {
-  expect redrawn("a\r\nb\n\rc\0\u{8}\u{9b}", :plain) == "a\nb\nc"
+test "control characters are left out" { expect redrawn("a\0\u{8}\u{9b}", :plain) == "a" }
+
+test "a CR beside an LF is left out, so that CR LF and LF CR are both one line break" {
+  expect redrawn("a\r\nb\n\rc", :plain) == "a\nb\nc"
 }
 
 test "a tab goes to the next multiple of 8 columns" {

@@ -18,7 +18,8 @@ const bold: u16 = 1 << 1
 
 // Applies the text between `ESC [` and `m`. A code that we don't know is skipped.
 pub fn Style.apply(edit self, parameters: Str) {
-  var codes = Deque.of(parameters.split(';').map(code => parse_code(code)))
+  var codes = Deque<u8?>()
+  for code in parameters.split(';') { codes.push_back(parse_code(code)) }
   while codes.pop_front() is some(next) {
     code = next else continue
     match code {
@@ -47,17 +48,17 @@ fn parse_code(text: Str) -> u8? {
 
 // Reads `5;INDEX` or `2;RED;GREEN;BLUE`.
 fn take_color(edit codes: Deque<u8?>) -> Color? {
-  kind = try take_code(edit codes)
-  if kind == 5 { return :indexed(try take_code(edit codes)) }
+  kind = try take_parameter(edit codes)
+  if kind == 5 { return :indexed(try take_parameter(edit codes)) }
   if kind != 2 { return none }
 
-  red = try take_code(edit codes)
-  green = try take_code(edit codes)
-  blue = try take_code(edit codes)
+  red = try take_parameter(edit codes)
+  green = try take_parameter(edit codes)
+  blue = try take_parameter(edit codes)
   :rgb(Rgb { red, green, blue })
 }
 
-fn take_code(edit codes: Deque<u8?>) -> u8? { try codes.pop_front() }
+fn take_parameter(edit codes: Deque<u8?>) -> u8? { try codes.pop_front() }
 
 spec fn Color.is_one_of(self, colors: Colors) -> Bool {
   match self {
