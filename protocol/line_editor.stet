@@ -180,6 +180,8 @@ fn LineEditor.keep(edit self, byte: u8) {
 
 // A control character is never part of a key's code, so that Enter always works.
 fn LineEditor.skips_as_key_code(edit self, byte: u8) -> Bool {
+  // The last arm would give the same answer. But nearly every byte is ordinary typing, which would
+  // be about a tenth slower if it went through the match.
   if @key_code == :outside and byte != escape { return false }
 
   (next, is_skipped): (KeyCode, Bool) = match @key_code {
