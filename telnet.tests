@@ -1,10 +1,8 @@
 import sim
-
-const will_window_size: List<u8> = [255, 251, 31]
-const will_terminal_type: List<u8> = [255, 251, 24]
-
-fn window_size(width: u8, height: u8) -> List<u8> { [255, 250, 31, 0, width, 0, height, 255, 240] }
-fn terminal_name(name: Str) -> List<u8> { concat([[255, 250, 24, 0], name, [255, 240]]) }
+import ./tests/client {
+  do_echo, dont_echo, subnegotiation, terminal_name, will_terminal_type, will_window_size,
+  window_size,
+}
 
 // Ends a turn, and returns all that's sent.
 fn Session.flush(edit self) -> List<u8> {
@@ -134,8 +132,7 @@ test "commands are exactly what was typed, however the stream is mixed and split
         typed.push(:command(replace(edit line, "")))
       }
       :request(verb, option) => stream.extend([255, verb, option])
-      :subnegotiation(payload) =>
-        stream.extend(concat([[255, 250], payload.replace([255], [255, 255]), [255, 240]]))
+      :subnegotiation(payload) => stream.extend(subnegotiation(payload))
       :no_operation => stream.extend([255, 241])
     }
   }
@@ -833,9 +830,6 @@ test "whatever happens during a pause, the story is shown once, in order" (steps
 
   expect viewer.story == story
 }
-
-const do_echo: List<u8> = [255, 253, 1]
-const dont_echo: List<u8> = [255, 254, 1]
 
 test "a password is hidden, and only its Enter is echoed" {
   var session = connected(40, 24)

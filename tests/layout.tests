@@ -4,6 +4,7 @@
 import sim
 import ../display/layout { Layout }
 import ../telnet { Session }
+import ./client { terminal, window_size }
 
 data Glyph { char: Char, is_red: Bool = false }
 
@@ -221,7 +222,7 @@ fn take_step(edit session: Session, edit model: Model, step: Step) {
       while not message.blocks.is_empty() { model.show_row(edit message.blocks) }
     }
     :resize(width, height) => {
-      _ = session.receive([255, 250, 31, 0, width, 0, height, 255, 240])
+      _ = session.receive(window_size(width, height))
       model.width = width
       model.page_rows = max(height - pager_prompt_rows(width), 1)
     }
@@ -243,7 +244,7 @@ fn take_step(edit session: Session, edit model: Model, step: Step) {
 // This is the one thing that's asked of the library, since prompts have no layout.
 fn pager_prompt_rows(width: Columns) -> Int {
   var session = Session.new(10)
-  _ = session.receive([255, 250, 31, 0, width, 0, 1, 255, 240])
+  _ = session.receive(window_size(width, 1))
   session.write("1\n2")
   session.mark_sent(session.output().size)
   session.show_prompt()
@@ -256,7 +257,7 @@ test "prose and maps are laid out and paged as a plain model says" (
   steps: List<Step>,
 ) {
   var session = Session.new(10), model = Model {}
-  _ = session.receive(concat([[255, 251, 24, 255, 250, 24, 0], "ansi", [255, 240]]))
+  _ = session.receive(terminal("ansi"))
   session.mark_sent(session.output().size)
   take_step(edit session, edit model, :resize(width, height))
   for step in steps { take_step(edit session, edit model, step) }

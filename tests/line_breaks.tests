@@ -2,6 +2,8 @@
 
 import ../display/layout { Layout }
 import ../telnet { Session }
+import ./client { terminal, window_size }
+import ./sequences { every_sequence }
 
 table Break       | text: Str {
   line_feed       | "\n"
@@ -62,8 +64,7 @@ fn with_line_feeds(pieces: [Piece]) -> Text {
 // Returns what a client with colors gets for the text as a message, an interruption and a prompt.
 fn sent(layout: Layout, text: Str, width: u16 = 40) -> Text {
   var session = Session.new(10)
-  _ = session.receive(concat([[255, 251, 24, 255, 250, 24, 0], "ansi", [255, 240]]))
-  _ = session.receive(concat([[255, 250, 31], width.be_bytes(), [100, 0, 255, 240]]))
+  _ = session.receive(terminal("ansi") + window_size(width, 25_600))
   session.mark_sent(session.output().size)
   session.write_as(layout, text)
   session.interrupt_as(layout, text)
@@ -81,7 +82,6 @@ test "a text is shown as it is with LFs" (layout: Layout, pieces: List<Piece>) {
   compare(layout, pieces)
 }
 
-// Generated pieces seldom meet in the order that a rare fault needs.
 test "a text of any five pieces is shown as it is with LFs" {
   pieces: List<Piece> = [
     :carriage_return,
@@ -92,12 +92,7 @@ test "a text of any five pieces is shown as it is with LFs" {
     :other(:tab),
   ]
 
-  var texts: List<List<Piece>> = [[]]
-  for _ in 0..5 {
-    texts = texts.flat_map(earlier => pieces.map(piece => earlier + [piece]))
-  }
-
-  for text in texts { compare(:prose, text) }
+  for text in every_sequence(pieces, 5) { compare(:prose, text) }
 }
 
 test "two words with any line breaks between them are never shown as one" (

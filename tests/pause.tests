@@ -3,6 +3,8 @@
 
 import ../protocol/line_editor { Input }
 import ../telnet { Session }
+import ./client { window_size }
+import ./sequences { every_sequence }
 
 const more = "[Enter: more, q: stop] "
 
@@ -81,7 +83,7 @@ fn Model.turn_page(edit self) {
 
 fn play(height: Height, steps: [Step]) {
   var session = Session.new(4), model = Model { page_rows: max(Int(height) - 1, 1) }
-  _ = session.receive([255, 250, 31, 0, 40, 0, height, 255, 240])
+  _ = session.receive(window_size(40, height))
   session.set_prompt("> ")
   session.hide_input(true)  // The client never agrees, so it shows its own Enter.
   session.mark_sent(session.output().size)
@@ -154,7 +156,6 @@ test "each row is shown when a plain list says so" (height: Height, steps: List<
   play(height, steps)
 }
 
-// Generated steps seldom meet in the order that a rare fault needs.
 test "each row is shown when a plain list says so, after any five steps of a pause" {
   steps: List<Step> = [
     :write(1),
@@ -188,10 +189,5 @@ test "! repeats what a plain list says, after any five steps" {
 }
 
 fn play_any_five(opening: [Step], steps: [Step]) {
-  var plays: List<List<Step>> = [opening]
-  for _ in 0..5 {
-    plays = plays.flat_map(earlier => steps.map(step => earlier + [step]))
-  }
-
-  for earlier in plays { play(3, earlier + [:blank, :blank, :blank]) }
+  for five in every_sequence(steps, 5) { play(3, opening + five + [:blank, :blank, :blank]) }
 }

@@ -2,6 +2,8 @@
 // library's own decoding, wrapping or colors.
 
 import ../telnet { Session }
+import ./client
+import ./sequences { every_sequence }
 
 // Each kind of text has characters of its own. The story is in digits, interruptions are made of
 // `bell`, and the player types x, or z while that's meant to be hidden.
@@ -70,7 +72,7 @@ type Player {
 
 fn Player.new(terminal: Terminal, width: Columns, height: Rows) -> Player {
   var player = Player { terminal }
-  player.send(concat([[255, 251, 31, 255, 251, 24, 255, 250, 24, 0], terminal.title, [255, 240]]))
+  player.send(client.will_window_size + client.terminal(terminal.title))
   player.take_step(:resize(width, height))
   player
 }
@@ -106,7 +108,7 @@ fn Player.take_step(edit self, step: Step) {
     }
     :erase_line => {
       (@typed, @is_line_secret) = (0, @is_hiding)
-      @send([255, 248])
+      @send(client.erase_line)
     }
     :enter => @enter("")
     :quit => {
@@ -119,7 +121,7 @@ fn Player.take_step(edit self, step: Step) {
     :request(verb, option) => if verb != 252 or option is not 24 | 31 { @send([255, verb, option]) }
     :resize(width, height) => {
       (@width, @height) = (width, height)
-      @send([255, 250, 31, 0, width, 0, height, 255, 240])
+      @send(client.window_size(width, height))
     }
   }
 
@@ -230,7 +232,6 @@ test "the screen keeps every rule, whatever the game and the player do" (
   play(terminal, width, height, steps)
 }
 
-// Generated steps seldom meet in the order that a rare fault needs.
 test "the screen keeps every rule after any four steps" {
   steps: List<Step> = [
     :write(5, true),
@@ -265,13 +266,5 @@ test "the screen keeps every rule when ! follows any four steps" {
 }
 
 fn play_any_four(opening: [Step], steps: [Step], ending: [Step]) {
-  for first in steps {
-    for second in steps {
-      for third in steps {
-        for fourth in steps {
-          play(:old, 24, 4, opening + [first, second, third, fourth] + ending)
-        }
-      }
-    }
-  }
+  for four in every_sequence(steps, 4) { play(:old, 24, 4, opening + four + ending) }
 }
