@@ -767,69 +767,8 @@ test "a half-typed word counts for all the rows that the client has shown" (
   expect session.input_height() >= (prompt_size + indent + letters).ceil_div(width)
 }
 
-// A player's screen, which knows only what it's sent. The story is in digits, which nothing else
-// is.
-type Viewer { width: u8, height: u8, story: Text = "" }
-
-fn Viewer.watch(edit self, shown: Str) {
-  for row in shown.replace("$", "").split('|') { expect row.size <= @width }
-  for byte in shown.bytes {
-    if byte is '0'..='9' { @story.push(byte) }
-  }
-}
-
 type Columns = u8 where 2 <= it <= 40
 type Rows = u8 where 1 <= it <= 10
-
-type Step =
-  | write(List<(u32, Bool)>)
-  | interrupt
-  | enter
-  | command
-  | resize(Columns, Rows)
-  | new_prompt
-
-test "whatever happens during a pause, the story is shown once, in order" (steps: List<Step>) {
-  var session = connected(24, 4), viewer = Viewer { width: 24, height: 4 }, story = ""
-  var older_size = 0  // How much of the end of the story a new message goes ahead of.
-  for step in steps {
-    match step {
-      :write(words) => {
-        session.write(
-          words.map(((word, ends_line)) => "{word}{if ends_line { "\n" } else { " " }}").join("")
-        )
-        for (word, _) in words { story.insert(story.size - older_size, "{word}") }
-      }
-      :interrupt => session.interrupt("A bell rings somewhere far below.")
-      :enter => {
-        _ = session.receive("\r\n")
-        older_size = 0
-      }
-      :command => {
-        expect session.receive("look\r\n") == [:command("look")]
-        older_size = story.size - viewer.story.size
-      }
-      :resize(width, height) => {
-        _ = session.receive(window_size(width, height))
-        viewer = Viewer { ..viewer, width, height }
-      }
-      :new_prompt => session.set_prompt("ready\n> ")
-    }
-
-    viewer.watch(session.shown())
-  }
-
-  while session.paused_size() > 0 {
-    expect session.receive("\r\n") == []
-    page = session.shown()
-    viewer.watch(page)
-
-    // A smaller window may not have room for a row and the pager's prompt.
-    if viewer.width >= 8 and viewer.height >= 4 { expect page.split('|').count() <= viewer.height }
-  }
-
-  expect viewer.story == story
-}
 
 test "a password is hidden, and only its Enter is echoed" {
   var session = connected(40, 24)

@@ -1,6 +1,7 @@
 // Plays every call in any order, and watches what a player would see. Nothing here uses the
 // library's own decoding, wrapping or colors.
 
+import ../protocol/line_editor { Input }
 import ../telnet { Session }
 import ./client
 import ./sequences { every_sequence }
@@ -18,26 +19,32 @@ table Terminal | title: Str       | orange: Str {
   direct       | "xterm-direct"   | "0;38;2;255;135;0"
 }
 
-table Prompt | text: Str         | ink: Str {
-  empty      | ""                | ""
-  short      | "{orange}> "      | ">"
-  tall       | "{orange}hp\nmp>" | "hpmp>"
+table Prompt | text: Str           | ink: Str {
+  empty      | ""                  | ""
+  short      | "{orange}> "        | ">"
+  tall       | "{orange}hp\nmp>"   | "hpmp>"
+  wordy      | "{orange}ready\n> " | "ready>"
 }
 
-type Columns = u8 where 2 <= it <= 30
-type Rows = u8 where 1 <= it <= 8
+type Columns = u8 where 2 <= it <= 40
+type Rows = u8 where 1 <= it <= 10
 type Count = Int where 1 <= it <= 12
 type VerbCode = u8 where 251 <= it <= 254
 
 type Step =
+  // So many words that count up, each on its own line if this is true.
   | write(Count, Bool)
-  | interrupt(Count)
+  // Words of any size, and whether each ends its line.
+  | write_words(List<(u32, Bool)>)
+  // So many bells, with spaces between them if this is true.
+  | interrupt(Count, Bool)
   | set_prompt(Prompt)
   | hide(Bool)
   | show_prompt
   | letters(Count)
   | erase_line
   | enter
+  | command
   | quit
   | repeat
   | set_repeating(Bool)
@@ -87,10 +94,12 @@ fn Player.take_step(edit self, step: Step) {
     :write(count, has_lines) => {
       words = List.filled_by(count, at => "{@next_word + at}")
       @next_word += count
-      @unread.insert(@unread.size - @older_size, words.join(""))
-      @session.write(orange + words.join(if has_lines { "\n" } else { " " }))
+      @write(words.join(if has_lines { "\n" } else { " " }))
     }
-    :interrupt(count) => @interrupt(count)
+    :write_words(words) => @write(
+      words.map(((word, ends_line)) => "{word}{if ends_line { "\n" } else { " " }}").join("")
+    )
+    :interrupt(count, has_spaces) => @interrupt(count, has_spaces)
     :set_prompt(prompt) => {
       @prompt = prompt
       @session.set_prompt(prompt.text)
@@ -110,12 +119,17 @@ fn Player.take_step(edit self, step: Step) {
       (@typed, @is_line_secret) = (0, @is_hiding)
       @send(client.erase_line)
     }
-    :enter => @enter("")
+    :enter => _ = @enter("")
+    :command => {
+      is_alone = @typed == 0
+      inputs = @enter("look")
+      expect inputs == [:command("look")] or not is_alone
+    }
     :quit => {
       if @typed == 0 { @unread.clear() }
-      @enter("q")
+      _ = @enter("q")
     }
-    :repeat => @enter("!")
+    :repeat => _ = @enter("!")
     :set_repeating(is_on) => @session.set_repeating(is_on)
     // Withdrawing the size or the name would change what the screen should expect.
     :request(verb, option) => if verb != 252 or option is not 24 | 31 { @send([255, verb, option]) }
@@ -131,16 +145,21 @@ fn Player.take_step(edit self, step: Step) {
   expect @unread.is_empty() == (@session.paused_size() == 0)
 }
 
-fn Player.interrupt(edit self, count: Count) {
+fn Player.write(edit self, story: Str) {
+  @unread.insert(@unread.size - @older_size, story.words().list().join(""))
+  @session.write(orange + story)
+}
+
+fn Player.interrupt(edit self, count: Count, has_spaces: Bool) {
   @ink.clear()
-  @session.interrupt(orange + "{bell}".repeat(count))
+  @session.interrupt(orange + List.filled(count, "{bell}").join(if has_spaces { " " } else { "" }))
   @session.show_prompt()
   @watch()
   prompt = if @unread.is_empty() { @prompt.ink } else { more }
   expect @ink.replace("x", "") == "{bell}".repeat(count) + prompt
 }
 
-fn Player.enter(edit self, line: Str) {
+fn Player.enter(edit self, line: Str) -> List<Input> {
   // A client that hides typing leaves the new row to the server, and that row isn't on the page.
   if @session.client().is_input_hidden {
     @rows_since_enter = -1
@@ -152,8 +171,22 @@ fn Player.enter(edit self, line: Str) {
   (@typed, @is_line_secret) = (0, @is_hiding)
   unread_before = @unread.size
   @older_size = if is_blank { 0 } else { unread_before }
-  @send("{line}\r\n")
-  expect not is_blank or unread_before == 0 or @unread.size < unread_before
+  inputs = @session.receive("{line}\r\n")
+  @watch()
+  if is_blank and unread_before > 0 { expect inputs == [] and @unread.size < unread_before }
+  inputs
+}
+
+// Turns the pages that are left, and checks that each fits on the screen with its prompt.
+fn Player.read_on(edit self) {
+  if @typed > 0 and not @unread.is_empty() { @take_step(:enter) }
+  while not @unread.is_empty() {
+    @take_step(:enter)
+    @take_step(:show_prompt)
+
+    // A smaller window may not have room for a row and the pager's prompt.
+    if @width >= 8 and @height >= 4 { expect @rows_since_enter < @height }
+  }
 }
 
 // Reads all the output.
@@ -220,7 +253,7 @@ fn without_commands(output: [u8]) -> List<u8> {
 fn play(terminal: Terminal, width: Columns, height: Rows, steps: [Step]) {
   var player = Player.new(terminal, width, height)
   for step in steps { player.take_step(step) }
-  while not player.unread.is_empty() { player.take_step(:enter) }
+  player.read_on()
 }
 
 test "the screen keeps every rule, whatever the game and the player do" (
@@ -232,10 +265,28 @@ test "the screen keeps every rule, whatever the game and the player do" (
   play(terminal, width, height, steps)
 }
 
+type PauseStep = Step
+  where it is :write_words(_)
+    | :interrupt(_, true)
+    | :enter
+    | :command
+    | :resize(_, _)
+    | :set_prompt(:wordy)
+
+test "whatever happens during a pause, the story is shown once, in order" (steps: List<PauseStep>) {
+  var player = Player.new(:plain, 24, 4)
+  for step in steps {
+    player.take_step(step)
+    player.take_step(:show_prompt)
+  }
+
+  player.read_on()
+}
+
 test "the screen keeps every rule after any four steps" {
   steps: List<Step> = [
     :write(5, true),
-    :interrupt(2),
+    :interrupt(2, false),
     :set_prompt(:tall),
     :hide(true),
     :hide(false),
