@@ -4,12 +4,59 @@ import ./tests/client {
   window_size,
 }
 
+const more = "[Enter: more, q: stop] $"
+
+// Returns a session whose client has answered the opening questions. It has no prompt.
+fn connected(width: u8 = 40, height: u8 = 5, terminal: Str = "dumb") -> Session {
+  var session = Session.new(100)
+  _ = session.receive(will_window_size + window_size(width, height))
+  _ = session.receive(will_terminal_type + terminal_name(terminal))
+  _ = session.flush()
+  session
+}
+
+// Returns a connected session with the prompt "> ", whose player has just entered a command. If
+// repeating is on, there's nothing to repeat yet.
+fn playing(
+  width: u8 = 40,
+  height: u8 = 5,
+  terminal: Str = "dumb",
+  is_repeating: Bool = false,
+) -> Session {
+  var session = connected(width, height, terminal)
+  session.set_prompt("> ")
+  _ = session.flush()
+  expect session.enter("look") == [:command("look")]
+  session.set_repeating(is_repeating)
+  session
+}
+
+// Returns a playing session that has shown L1 to L4 of so many lines, and paused the rest.
+fn reading(line_count: Size) -> Session {
+  var session = playing()
+  session.write(numbered("L", line_count))
+  expect session.shown() == "L1|L2|L3|L4|{more}"
+  session
+}
+
+// Returns lines such as L1 to L20.
+fn numbered(letter: Str, count: Size) -> Text {
+  List.filled_by(count, at => "{letter}{at + 1}").join("\n")
+}
+
+fn Session.enter(edit self, line: [u8]) -> List<Input> { @receive(concat([line, "\r\n"])) }
+
 // Ends a turn, and returns all that's sent.
 fn Session.flush(edit self) -> List<u8> {
   @show_prompt()
   bytes = copy @output()
   @mark_sent(bytes.size)
   bytes
+}
+
+// Ends a turn, and returns what's sent, with | for a new row, ^ for ESC and $ for "go ahead".
+fn Session.shown(edit self) -> Text {
+  @flush().replace([255, 249], "$").replace("\r\n", "|").replace("\u{1b}", "^").utf8_lossy()
 }
 
 test "options are agreed in the middle of a command" {
@@ -49,7 +96,7 @@ test "erasing a character forgets half of a key's code" {
 
 test "a key is left out of a command, and the typing after it is kept" {
   key = each("[8$", "[23$", "[[A", "[[E", "[8~", "[1;2F")
-  var session = connected(40, 5, each("dumb", "rxvt", "linux")), inputs = List<Input>()
+  var session = connected(terminal: each("dumb", "rxvt", "linux")), inputs = List<Input>()
   for packet in "bid 1\u{1b}{key}00\r\n\u{1b}{key}ne\r\npay 5$\r\n".bytes.chunks(each(1, 100)) {
     inputs.append(session.receive(packet))
   }
@@ -58,21 +105,21 @@ test "a key is left out of a command, and the typing after it is kept" {
 }
 
 test "some keys can't be told from typing, and Ctrl-W doesn't erase" {
-  var session = playing(40, 5)
+  var session = playing()
   expect session.enter("\u{1b}Alook") == [:command("Alook")]
   expect session.enter("\u{1b}Open door") == [:command("en door")]
   expect session.enter("kill rat\u{17}orc") == [:command("kill ratorc")]
 }
 
 test "LF CR is two line endings" {
-  var session = playing(40, 5)
+  var session = playing()
   expect session.enter("n\n\rs") == [:command("n"), :command(""), :command("s")]
 }
 
 test "a key doesn't cut a password short" {
-  var session = connected(40, 5)
+  var session = connected()
   session.hide_input(true)
-  expect session.receive("ab\u{1b}[3$1234\r\n") == [:command("ab1234")]
+  expect session.enter("ab\u{1b}[3$1234") == [:command("ab1234")]
 }
 
 test "a command may be just as long as the limit" {
@@ -85,7 +132,7 @@ test "a line that was once too long is only rescued by erasing all of it at once
   too_many = "x".repeat(13)
   expect session.enter("{too_many}{"\u{7f}".repeat(13)}look") == [:too_long]
   erase_line = each<List<u8>>([0x15], [255, 244], [255, 248])
-  expect session.receive(concat([too_many, erase_line, "look\r\n"])) == [:command("look")]
+  expect session.enter(concat([too_many, erase_line, "look"])) == [:command("look")]
 }
 
 test "with a limit of 0, only an empty line reaches the game" {
@@ -149,25 +196,6 @@ test "a connection that's looped back to itself falls silent" (noise: List<(Verb
   expect session.flush() == []
 }
 
-// Returns a session whose client has answered the opening questions.
-fn connected(width: u8, height: u8, terminal: Str = "dumb") -> Session {
-  var session = Session.new(100)
-  _ = session.receive(concat([will_window_size, window_size(width, height)]))
-  _ = session.receive(concat([will_terminal_type, terminal_name(terminal)]))
-  _ = session.flush()
-  session
-}
-
-// Ends a turn, and returns what's sent, with | for a new row, ^ for ESC and $ for "go ahead".
-fn Session.shown(edit self) -> Text {
-  @flush().replace([255, 249], "$").replace("\r\n", "|").replace("\u{1b}", "^").utf8_lossy()
-}
-
-// Returns lines such as L1 to L20.
-fn numbered(letter: Str, count: Size) -> Text {
-  List.filled_by(count, at => "{letter}{at + 1}").join("\n")
-}
-
 test "a message is wrapped and colored for each client" {
   room = "An \u{1b}[38;5;208morange\u{1b}[0m glow fills the cave.\n"
   var narrow = connected(14, 24, "xterm-256color"), wide = connected(30, 24)
@@ -178,29 +206,27 @@ test "a message is wrapped and colored for each client" {
 }
 
 test "the prompt is drawn once after any number of messages" {
-  var session = connected(40, 24)
-  session.set_prompt("> ")
+  var session = playing(40, 24)
   expect session.shown() == "> $" and session.shown() == ""
   session.write("Ann arrives.")
   session.write("Ann waves.")
   expect session.shown() == "|Ann arrives.|Ann waves.|> $"
-  _ = session.receive("wave\r\n")
+  _ = session.enter("wave")
   session.write("You wave.")
   expect session.shown() == "You wave.|> $"
 }
 
 test "a half-typed command is redrawn with the prompt" {
-  var session = connected(40, 24)
-  session.set_prompt("> ")
+  var session = playing(40, 24)
   _ = session.flush()
   _ = session.receive("loo")
   session.write("It rains.")
   expect session.shown() == "|It rains.|> loo$"
-  expect session.receive("k\r\n") == [:command("look")]
+  expect session.enter("k") == [:command("look")]
 }
 
 test "half of a character is redrawn as U+FFFD, but reaches the game whole" {
-  var session = playing(40, 5)
+  var session = playing()
   _ = session.flush()
   _ = session.receive(concat(["say caf", [0xc3]]))
   session.interrupt("Hi")
@@ -220,8 +246,7 @@ test "a message leaves the row of a redrawn command that has since been hidden o
 }
 
 test "a message or a prompt leaves the row of a command that was typed ahead" {
-  var session = connected(40, 24)
-  session.set_prompt("> ")
+  var session = playing(40, 24)
   _ = session.flush()
   expect session.receive("look\r\nsay hel") == [:command("look")]
   session.write("A cave.")
@@ -241,8 +266,7 @@ test "a message leaves the row of a command that was typed at an empty prompt, a
 }
 
 test "a page counts every row of a command that was typed ahead" {
-  var session = connected(40, 10)
-  session.set_prompt("> ")
+  var session = playing(40, 10)
   _ = session.flush()
   expect session.receive("look\r\n{"x".repeat(90)}") == [:command("look")]
   session.write(numbered("L", 20))
@@ -251,8 +275,7 @@ test "a page counts every row of a command that was typed ahead" {
 }
 
 test "a reply to negotiation doesn't join a message to a command that was typed ahead" {
-  var session = connected(40, 10)
-  session.set_prompt("> ")
+  var session = playing(40, 10)
   _ = session.flush()
   expect session.receive(concat(["look\r\n", [255, 251, 201], "say hel"])) == [:command("look")]
   session.write("A cave.")
@@ -260,9 +283,9 @@ test "a reply to negotiation doesn't join a message to a command that was typed 
 }
 
 test "typing that arrives before a page has been sent doesn't make the page taller" {
-  var session = paused()
+  var session = reading(11)
   expect session.receive("\r\nloo") == []
-  expect session.shown() == "4|5|6|[Enter: more, q: stop] loo$"
+  expect session.shown() == "L5|L6|L7|L8|[Enter: more, q: stop] loo$"
 }
 
 test "the prompt is redrawn if it changes, and not for an empty message" {
@@ -298,21 +321,10 @@ test "a raw connection gets a plain prompt, with no Telnet command after it" {
   expect session.shown() == "Hello.|> "
 }
 
-const more = "[Enter: more, q: stop] $"
-
-// Returns a session that has shown rows 1 to 3 of 8.
-fn paused() -> Session {
-  var session = connected(40, 4)
-  session.set_prompt("> ")
-  session.write("1\n2\n3\n4\n5\n6\n7\n8")
-  expect session.shown() == "1|2|3|{more}"
-  session
-}
-
 test "long text pauses at each screenful, and Enter resumes it" {
-  var session = paused()
-  expect session.receive("\r\n") == [] and session.shown() == "4|5|6|{more}"
-  expect session.receive(" \r\n") == [] and session.shown() == "7|8|> $"
+  var session = reading(11)
+  expect session.enter("") == [] and session.shown() == "L5|L6|L7|L8|{more}"
+  expect session.enter(" ") == [] and session.shown() == "L9|L10|L11|> $"
   expect session.receive("\r\nq\r\n") == [:command(""), :command("q")]
 }
 
@@ -338,96 +350,86 @@ test "an interruption's rows count toward the screenful" {
 }
 
 test "q drops the paused text" {
-  var session = paused()
-  expect session.receive("{each("q", " Q ")}\r\n") == [] and session.shown() == "> $"
+  var session = reading(11)
+  expect session.enter(each("q", " Q ")) == [] and session.shown() == "> $"
 }
 
 test "any kind of space makes a blank line, but only spaces and tabs may stand around q" {
-  var session = playing(40, 5)
-  session.write(numbered("L", 9))
-  expect session.shown() == "L1|L2|L3|L4|{more}"
+  var session = reading(9)
   expect session.enter("\u{a0}q") == [:command("\u{a0}q")] and session.shown() == more
   expect session.enter("\u{3000}") == [] and session.shown() == "L5|L6|L7|L8|{more}"
   expect session.enter("\tQ\t") == [] and session.shown() == "> $" and session.paused_size() == 0
 }
 
 test "a line that only has a q in it doesn't drop the paused text" {
-  var session = paused()
+  var session = reading(11)
   line = each("qq", "quit", "a q")
-  expect session.receive("{line}\r\n") == [:command(line)] and session.shown() == more
-  expect session.receive("\r\n") == [] and session.shown() == "4|5|6|{more}"
+  expect session.enter(line) == [:command(line)] and session.shown() == more
+  expect session.enter("") == [] and session.shown() == "L5|L6|L7|L8|{more}"
 }
 
 test "an option request doesn't disturb the pause" {
-  var session = paused()
+  var session = reading(11)
   expect session.receive([255, u8(each(251..255)), each(1, 3, 24, 31)]) == []
-  expect session.flush().size <= 3 and session.paused_size() == "4\n5\n6\n7\n8\n".size
-  expect session.receive("\r\n") == [] and session.shown().starts_with("4|5|6|")
+  expect session.flush().size <= 3
+    and session.paused_size() == "L5\nL6\nL7\nL8\nL9\nL10\nL11\n".size
+  expect session.enter("") == [] and session.shown().starts_with("L5|L6|L7|L8|")
 }
 
 test "a q that's erased doesn't disturb the pause" {
-  var session = paused()
+  var session = reading(11)
   erase = each<List<u8>>([255, 244], [255, 247], [255, 248], [0x08], [0x15])
   expect session.receive(concat(["q", erase])) == [] and session.shown() == ""
-  expect session.receive("\r\n") == [] and session.shown() == "4|5|6|{more}"
+  expect session.enter("") == [] and session.shown() == "L5|L6|L7|L8|{more}"
 }
 
 test "a line that's too long is answered like a command, even if it begins with q" {
-  var session = paused()
-  expect session.receive("q{" ".repeat(100)}\r\n") == [:too_long]
+  var session = reading(11)
+  expect session.enter("q{" ".repeat(100)}") == [:too_long]
   session.write("Too long.")
   expect session.shown() == "Too long.|{more}"
-  expect session.receive("\r\n") == [] and session.shown() == "4|5|6|{more}"
+  expect session.enter("") == [] and session.shown() == "L5|L6|L7|L8|{more}"
 }
 
 test "a blank line that arrives with a command turns the page, so the reply waits its turn" {
-  var session = paused()
+  var session = reading(11)
   expect session.receive("quaff\r\n\r\n") == [:command("quaff")]
   session.write("Gulp.")
-  expect session.shown() == "4|5|6|{more}"
-  expect session.receive("\r\n") == [] and session.shown() == "7|8|Gulp.|> $"
+  expect session.shown() == "L5|L6|L7|L8|{more}"
+  expect session.enter("") == [] and session.shown() == "L9|L10|L11|Gulp.|> $"
 }
 
 test "a message or a new prompt doesn't disturb the pause" {
-  var session = paused()
-  session.write("9")
+  var session = reading(11)
+  session.write("End")
   session.set_prompt("? ")
   expect session.shown() == ""
-  expect session.receive("\r\n\r\n") == [] and session.shown() == "4|5|6|7|8|9|? $"
-}
-
-// Returns a session that has shown L1 to L4 of 20 lines.
-fn reading_scroll() -> Session {
-  var session = connected(40, 5)
-  session.set_prompt("> ")
-  session.write(numbered("L", 20))
-  expect session.shown() == "L1|L2|L3|L4|{more}"
-  session
+  expect session.receive("\r\n\r\n") == [] and session.shown() == "L5|L6|L7|L8|L9|L10|L11|End|? $"
 }
 
 test "a command is answered during a pause, and doesn't turn the page" {
-  var session = reading_scroll()
-  expect session.receive("flee\r\n") == [:command("flee")]
+  var session = reading(20)
+  expect session.enter("flee") == [:command("flee")]
   session.write("You flee north!")
   expect session.shown() == "You flee north!|{more}"
-  expect session.receive("\r\n") == [] and session.shown() == "L5|L6|L7|L8|{more}"
+  expect session.enter("") == [] and session.shown() == "L5|L6|L7|L8|{more}"
 }
 
 test "a run of commands is answered in order, and turns no page" {
-  var session = reading_scroll()
+  var session = reading(20)
   expect session.receive("n\r\nn\r\nn\r\n") == [:command("n"), :command("n"), :command("n")]
   for room in ["Hall", "Yard", "Gate"] { session.write(room) }
   expect session.shown() == "Hall|Yard|Gate|{more}"
-  expect session.receive("\r\n") == [] and session.shown() == "L5|L6|L7|L8|{more}"
+  expect session.enter("") == [] and session.shown() == "L5|L6|L7|L8|{more}"
 }
 
 test "a long answer is paused ahead of older text, and after a blank line messages wait again" {
-  var session = reading_scroll()
-  expect session.receive("look\r\n") == [:command("look")]
+  var session = reading(20)
+  expect session.enter("look") == [:command("look")]
   session.write(numbered("R", 6))
   session.write("Done")
   expect session.shown() == "R1|R2|R3|R4|{more}"
-  expect session.receive("\r\n") == [] and session.shown() == "R5|R6|Done|L5|{more}"
+  expect session.enter("") == [] and session.shown() == "R5|R6|Done|L5|{more}"
   session.write("Bell")
   expect session.shown() == ""
   expect session.receive("\r\n".repeat(4)) == []
@@ -436,8 +438,8 @@ test "a long answer is paused ahead of older text, and after a blank line messag
 
 // Returns a session that has also shown R1 to R4, of an answer of 6 lines.
 fn reading_answer() -> Session {
-  var session = reading_scroll()
-  expect session.receive("look\r\n") == [:command("look")]
+  var session = reading(20)
+  expect session.enter("look") == [:command("look")]
   session.write(numbered("R", 6))
   expect session.shown() == "R1|R2|R3|R4|{more}"
   session
@@ -445,25 +447,25 @@ fn reading_answer() -> Session {
 
 test "an answer goes ahead of an earlier answer that's paused" {
   var session = reading_answer()
-  expect session.receive("score\r\n") == [:command("score")]
+  expect session.enter("score") == [:command("score")]
   session.write("9 hp")
   expect session.shown() == "9 hp|{more}"
-  expect session.receive("\r\n") == [] and session.shown() == "R5|R6|L5|L6|{more}"
+  expect session.enter("") == [] and session.shown() == "R5|R6|L5|L6|{more}"
 }
 
 test "q drops a paused answer, and the older text too" {
   var session = reading_answer()
   if each(true, false) {
-    _ = session.receive("score\r\n")
+    _ = session.enter("score")
     session.write("9 hp")
     _ = session.flush()
   }
 
-  expect session.receive("q\r\n") == [] and session.paused_size() == 0 and session.shown() == "> $"
+  expect session.enter("q") == [] and session.paused_size() == 0 and session.shown() == "> $"
 }
 
 test "only receive and write change paused text" {
-  var session = reading_scroll()
+  var session = reading(20)
   size = session.paused_size()
   match each(0..10) {
     0 => session.interrupt("Ouch!")
@@ -480,14 +482,14 @@ test "only receive and write change paused text" {
 
   _ = session.flush()
   expect session.paused_size() == size
-  expect session.receive("\r\n") == [] and session.shown() == "L5|L6|L7|L8|{more}"
+  expect session.enter("") == [] and session.shown() == "L5|L6|L7|L8|{more}"
 }
 
 test "an interruption is shown at once, and never pauses" {
-  var session = paused()
-  session.interrupt("a\nb\nc\nd")
-  expect session.shown() == "|a|b|c|d|{more}"
-  expect session.receive("\r\n") == [] and session.shown() == "4|5|6|{more}"
+  var session = reading(11)
+  session.interrupt("a\nb\nc\nd\ne")
+  expect session.shown() == "|a|b|c|d|e|{more}"
+  expect session.enter("") == [] and session.shown() == "L5|L6|L7|L8|{more}"
 }
 
 test "text resumes in its own color, wrapped to the window as it is then" {
@@ -496,19 +498,18 @@ test "text resumes in its own color, wrapped to the window as it is then" {
   expect session.shown().starts_with("^[0;32mMoss covers every wall^[0m|^[0;7m[Enter")
   session.interrupt("\u{1b}[31mOuch!")
   if each(true, false) {
-    _ = session.receive("flee\r\n")
+    _ = session.enter("flee")
     session.write("\u{1b}[1;34mYou can't.")
   }
 
   _ = session.receive(window_size(40, 2))
   _ = session.flush()
-  _ = session.receive("\r\n")
+  _ = session.enter("")
   expect session.shown() == "^[0;32mof this low and winding tunnel.^[0m|"
 }
 
 test "text resumes with no codes once the client has withdrawn its terminal's type" {
-  var session = connected(40, 5, "xterm")
-  session.set_prompt("> ")
+  var session = playing(terminal: "xterm")
   session.write("\u{1b}[31m{numbered("L", 6)}")
   red_rows = List.filled_by(4, at => "^[0;31mL{at + 1}^[0m|").join("")
   expect session.shown() == "{red_rows}^[0;7m[Enter: more, q: stop]^[0m $"
@@ -517,27 +518,18 @@ test "text resumes with no codes once the client has withdrawn its terminal's ty
 }
 
 test "text resumes in pages of 24 rows once the client has withdrawn its window's size" {
-  var session = reading_scroll()
+  var session = reading(20)
   expect session.receive([255, 252, 31]) == [] and session.flush() == [255, 254, 31]
   rest = List.filled_by(16, at => "L{at + 5}|").join("")
   expect session.enter("") == [] and session.shown() == "{rest}> $"
 }
 
-// Returns a session with the prompt "> ", whose player has just entered a command.
-fn playing(width: u8, height: u8) -> Session {
-  var session = connected(width, height)
-  session.set_prompt("> ")
-  _ = session.flush()
-  expect session.receive("map\r\n") == [:command("map")]
-  session
-}
-
 test "a fixed line is cut off for the window as it is when its row is sent" {
-  var session = playing(40, 5)
+  var session = playing()
   session.write_as(:fixed, "{"x".repeat(50)}\n".repeat(5))
   expect session.shown() == "{"x".repeat(39)}>|".repeat(4) + more
   _ = session.receive(window_size(60, 5))
-  expect session.receive("\r\n") == [] and session.shown() == "{"x".repeat(50)}|> $"
+  expect session.enter("") == [] and session.shown() == "{"x".repeat(50)}|> $"
 }
 
 test "a fixed interruption is sent whole, and counts toward the screenful" {
@@ -548,16 +540,16 @@ test "a fixed interruption is sent whole, and counts toward the screenful" {
 }
 
 test "a fixed message that fits on a page heads the next one, rather than be split" {
-  var session = playing(40, 5)
+  var session = playing()
   session.write("L1\nL2")
   session.write_as(:fixed, numbered("M", 3))
   session.write("End")
   expect session.shown() == "L1|L2|{more}"
-  expect session.receive("\r\n") == [] and session.shown() == "M1|M2|M3|End|> $"
+  expect session.enter("") == [] and session.shown() == "M1|M2|M3|End|> $"
 }
 
 test "a fixed message that's taller than a page is paged like other text" {
-  var session = playing(40, 5)
+  var session = playing()
   session.write("L1\nL2")
   session.write_as(:fixed, numbered("M", each(5, 65_535, 65_539)))
   session.write("End")
@@ -565,47 +557,47 @@ test "a fixed message that's taller than a page is paged like other text" {
 }
 
 test "a fixed message is measured against the page as it is when its turn comes" {
-  var session = playing(40, 5)
+  var session = playing()
   session.write(numbered("L", 6))
   session.write_as(:fixed, numbered("M", 5))
   _ = session.flush()
   _ = session.receive(window_size(40, 6))
-  expect session.receive("\r\n") == [] and session.shown() == "L5|L6|{more}"
+  expect session.enter("") == [] and session.shown() == "L5|L6|{more}"
   _ = session.receive(window_size(40, 4))
-  expect session.receive("\r\n") == [] and session.shown() == "M1|M2|M3|{more}"
+  expect session.enter("") == [] and session.shown() == "M1|M2|M3|{more}"
 }
 
 test "two fixed messages are kept whole, but not together" {
-  var session = playing(40, 5)
+  var session = playing()
   for letter in ["A", "B", "C"] { session.write_as(:fixed, numbered(letter, 2)) }
   expect session.shown() == "A1|A2|B1|B2|{more}"
 }
 
 test "a fixed answer that has to wait sends nothing, and then heads the next page" {
-  var session = reading_scroll()
-  expect session.receive("map\r\n") == [:command("map")]
+  var session = reading(20)
+  expect session.enter("map") == [:command("map")]
   session.write("Here:")
   expect session.shown() == "Here:|{more}"
   session.write_as(:fixed, numbered("M", 3))
   expect session.shown() == ""
-  expect session.receive("\r\n") == [] and session.shown() == "M1|M2|M3|L5|{more}"
+  expect session.enter("") == [] and session.shown() == "M1|M2|M3|L5|{more}"
 }
 
 const more_with_typing = "[Enter: more, q: stop] say hello|everyone$"
 
 test "a map waits for the next page if a half-typed command leaves it too little room" {
-  var session = playing(40, 5)
+  var session = playing()
   _ = session.receive("say hello everyone")
   session.write_as(:fixed, numbered("M", 4))
   expect session.shown() == "|{more_with_typing}"
-  expect session.receive("\r\n") == [:command("say hello everyone")]
+  expect session.enter("") == [:command("say hello everyone")]
   session.write("ok")
   expect session.shown() == "ok|{more}"
-  expect session.receive("\r\n") == [] and session.shown() == "M1|M2|M3|M4|> $"
+  expect session.enter("") == [] and session.shown() == "M1|M2|M3|M4|> $"
 }
 
 test "a map that's taller than a page begins at once, even after a half-typed command" {
-  var session = playing(40, 5)
+  var session = playing()
   _ = session.receive("say hello everyone")
   session.write_as(:fixed, numbered("M", 5))
   expect session.shown() == "|M1|M2|{more_with_typing}"
@@ -617,20 +609,22 @@ test "a map that waited for typing at the prompt is shown whole once that's eras
   _ = session.receive("say {"x".repeat(54)}")
   session.write_as(:fixed, numbered("M", 23))
   expect not session.shown().has('M')
-  expect session.receive("\u{15}\r\n") == []
+  expect session.enter("\u{15}") == []
   expect session.shown() == "{numbered("M", 23).replace("\n", "|")}|> $"
 }
 
 type Wide = u8 where 23 <= it <= 40
 type Few = Int where 0 <= it <= 3
+type MapHeight = Int where 1 <= it <= 10
+type WordSize = Int where 1 <= it <= 10
 
 // The prompts each take one row of these windows, so a page has all the others.
 test "a map that fits on a page comes in one piece, whatever is half typed" (
   width: Wide,
   spare_rows: Few,
-  map_rows: Rows,
+  map_rows: MapHeight,
   rows_before: Few,
-  word_sizes: List<Rows>,
+  word_sizes: List<WordSize>,
   is_prompt_showing: Bool,
 ) {
   var session = playing(width, u8(map_rows + spare_rows + 1))
@@ -640,11 +634,11 @@ test "a map that fits on a page comes in one piece, whatever is half typed" (
   session.write_as(:fixed, numbered("M", map_rows))
   var pages: List<Text> = [session.shown()]
   for _ in 0..4 {
-    _ = session.receive("\u{15}\r\n")
+    _ = session.enter("\u{15}")
     pages.push(session.shown())
   }
 
-  expect pages.map(page => page.count("M")).filter(count => count > 0) == [Int(map_rows)]
+  expect pages.map(page => page.count("M")).filter(count => count > 0) == [map_rows]
 }
 
 test "a list is the same in a message and in an interruption" {
@@ -662,25 +656,26 @@ test "an item that's paused partway resumes at its margin, in the window as it i
   session.write_as(:prose, "- " + List.filled_by(20, at => "item{(at + 1).zero_pad(2)}").join(" "))
   expect session.shown()
     == "- item01 item02 item03|  item04 item05 item06|  item07 item08 item09|  item10 item11 item12|{more}"
-  expect session.receive("score\r\n") == [:command("score")]
+  expect session.enter("score") == [:command("score")]
   session.write("9 hp")
   expect session.shown() == "9 hp|{more}"
   _ = session.receive(window_size(30, 5))
-  expect session.receive("\r\n") == []
+  expect session.enter("") == []
   expect session.shown() == "  item13 item14 item15 item16|  item17 item18 item19 item20|> $"
 }
 
 test "paused messages keep their own layouts, and are never joined" {
-  var session = paused()
+  var session = reading(11)
   session.write_as(:prose, "a\nb")
   session.write_as(:prose, "c\nd")
   session.write("e\nf")
   expect session.receive("\r\n\r\n\r\n") == []
-  expect session.shown() == "4|5|6|7|8|a b|c d|e|f|> $"
+  expect session.shown() == "L5|L6|L7|L8|L9|L10|L11|a b|c d|e|f|> $"
 }
 
-fn written(layout: Layout, text: Str) -> Text {
-  var session = playing(40, 5)
+// Returns what's sent for one message, in a window that's tall enough for it.
+fn written(text: Str, layout: Layout = :as_written, width: u8 = 40) -> Text {
+  var session = playing(width, 24)
   session.write_as(layout, text)
   session.shown()
 }
@@ -689,33 +684,30 @@ test "each kind of line break keeps two words apart" {
   gap = each("\u{b}", "\u{c}", "\u{85}", "\u{2028}", "\u{2029}", "\r", "\r\n", "\n\r", "\r\r\n")
   layout = each(Layout.all)
   rows = if layout == :prose { "one two|> $" } else { "one|two|> $" }
-  expect written(layout, "one{gap}two") == rows
-  expect written(layout, "one\r\u{1b}[0m\ntwo") == rows
+  expect written("one{gap}two", layout) == rows
+  expect written("one\r\u{1b}[0m\ntwo", layout) == rows
 }
 
 test "each CR between words is a line break, and those at the ends of a text are left out" {
   layout = each(Layout.all)
-  expect written(layout, "one\r\rtwo") == "one||two|> $"
-  expect written(layout, "\rone\r") == "one|> $"
+  expect written("one\r\rtwo", layout) == "one||two|> $"
+  expect written("\rone\r", layout) == "one|> $"
 }
 
 test "a line separator that a player types is left out" {
-  var session = playing(40, 5)
-  expect session.receive("a\u{2028}b\r\n") == [:command("ab")]
+  var session = playing()
+  expect session.enter("a\u{2028}b") == [:command("ab")]
 }
 
-fn in_20_columns(text: Str) -> Text {
-  var session = connected(20, 24)
-  session.write(text)
-  session.shown()
-}
-
-test in_20_columns {
-  "  {"龍".repeat(15)}"                         => "{"龍".repeat(10)}|{"龍".repeat(5)}|"
-  "See:\n  http://example.org/a/very/long/path" => "See:|http://example.org/a|/very/long/path|"
-  "{" ".repeat(18)}abc"                         => "abc|"
-  "a\n{" ".repeat(30)}\nb"                      => "a||b|"
-  "  two words and then some more"              => "  two words and then|some more|"
+test "an indent is dropped if the first word doesn't fit after it" {
+  (text, rows) = each(
+    ("  {"龍".repeat(15)}", "{"龍".repeat(10)}|{"龍".repeat(5)}|"),
+    ("See:\n  http://example.org/a/very/long/path", "See:|http://example.org/a|/very/long/path|"),
+    ("{" ".repeat(18)}abc", "abc|"),
+    ("a\n{" ".repeat(30)}\nb", "a||b|"),
+    ("  two words and then some more", "  two words and then|some more|"),
+  )
+  expect written(text, width: 20) == "{rows}> $"
 }
 
 test "an indent adds no row to an interruption or a prompt, or to what a page counts for them" {
@@ -738,25 +730,21 @@ test "an indent that the prompt has dropped by itself counts for no row once typ
   expect session.shown() == "|L1|L2|L3|L4|L5|L6|[Enter: more, q: stop] a$"
 }
 
-// Returns the page that answers a command, when the next has been half typed in the same packet.
-fn page_after_typing(typing: Str) -> Text {
-  var session = connected(40, 5)
-  expect session.receive("look\r\n{typing}") == [:command("look")]
-  session.write(numbered("L", 5))
-  session.shown()
-}
-
 test "an indent that the player has typed still counts, since their client has shown it" {
+  var session = connected()
   forty = "x".repeat(40)
-  expect page_after_typing(" {forty}") == "|L1|[Enter: more, q: stop]|{forty}$"
+  expect session.receive("look\r\n {forty}") == [:command("look")]
+  session.write(numbered("L", 5))
+  expect session.shown() == "|L1|[Enter: more, q: stop]|{forty}$"
 }
 
+type Indent = Int where 1 <= it <= 10
 type KeyCount = Int where 0 <= it <= 90
 
 // The client shows the whole line, with its indent, and goes on to a new row at the window's edge.
 test "a half-typed word counts for all the rows that the client has shown" (
   width: Wide,
-  indent: Rows,
+  indent: Indent,
   prompt_size: Few,
   letters: KeyCount,
 ) {
@@ -767,24 +755,20 @@ test "a half-typed word counts for all the rows that the client has shown" (
   expect session.input_height() >= (prompt_size + indent + letters).ceil_div(width)
 }
 
-type Columns = u8 where 2 <= it <= 40
-type Rows = u8 where 1 <= it <= 10
-
 test "a password is hidden, and only its Enter is echoed" {
   var session = connected(40, 24)
   session.hide_input(true)
   session.hide_input(true)
   expect session.flush() == [255, 251, 1]
-  expect session.receive(concat([do_echo, "xyzzy\r\n"])) == [:command("xyzzy")]
+  expect session.enter(concat([do_echo, "xyzzy"])) == [:command("xyzzy")]
   session.hide_input(false)
   expect session.flush() == ['\r', '\n', 255, 252, 1]
-  expect session.receive(concat([dont_echo, "look\r\n"])) == [:command("look")]
+  expect session.enter(concat([dont_echo, "look"])) == [:command("look")]
   expect session.flush() == []
 }
 
 test "half a password is never redrawn, even if the client refuses or the game stops hiding" {
-  var session = connected(40, 24)
-  session.set_prompt("> ")
+  var session = playing(40, 24)
   _ = session.receive("xy")
   session.hide_input(true)
   _ = session.receive(concat([each(do_echo, dont_echo), "zz"]))
@@ -792,22 +776,20 @@ test "half a password is never redrawn, even if the client refuses or the game s
   _ = session.flush()
   session.interrupt("Hurry.")
   expect session.shown() == "|Hurry.|> $"
-  expect session.receive("y\r\n") == [:command("xyzzy")]
+  expect session.enter("y") == [:command("xyzzy")]
 }
 
 test "a password that's entered during a pause isn't sent back" {
-  var session = paused()
+  var session = reading(11)
   session.hide_input(true)
   _ = session.flush()
-  (answer, enter) = each((do_echo, "|"), (dont_echo, ""))
-  expect session.receive(concat([answer, "xyzzy\r\n"])) == [:command("xyzzy")]
-  expect session.shown() == "{enter}{more}"
+  (answer, new_line) = each((do_echo, "|"), (dont_echo, ""))
+  expect session.enter(concat([answer, "xyzzy"])) == [:command("xyzzy")]
+  expect session.shown() == "{new_line}{more}"
 }
 
 test "during a pause, a blank line or q is for the pager even while typing is hidden" {
-  var session = playing(40, 5)
-  session.write(numbered("L", 9))
-  expect session.shown() == "L1|L2|L3|L4|{more}"
+  var session = reading(9)
   session.hide_input(true)
   expect session.flush() == [255, 251, 1] and session.receive(do_echo) == []
   expect session.enter("") == [] and session.shown() == "|L5|L6|L7|L8|{more}"
@@ -822,19 +804,19 @@ const second_password: List<u8> = [0xf1, 0xe5, 0xea, 0xf0, 0xe5, 0xf2]
 test "a password that isn't UTF-8 doesn't reach the game as text" {
   var session = Session.new(12)
   session.hide_input(true)
-  expect session.receive(concat([first_password, "\r\n"])) == [:not_utf8]
-  expect session.receive(concat([second_password, "\r\n"])) == [:not_utf8]
-  expect session.receive("пароль\r\n") == [:command("пароль")]
+  expect session.enter(first_password) == [:not_utf8]
+  expect session.enter(second_password) == [:not_utf8]
+  expect session.enter("пароль") == [:command("пароль")]
   session.hide_input(false)
-  expect session.receive(concat(["caf", [0xe9], "\r\n"])) == [:command("caf\u{fffd}")]
+  expect session.enter(concat(["caf", [0xe9]])) == [:command("caf\u{fffd}")]
 }
 
 test "a password is only too long if more bytes than the limit were typed" {
   var session = Session.new(12)
   session.hide_input(true)
-  expect session.receive(concat([List.filled(12, u8(0xe9)), "\r\n"])) == [:not_utf8]
-  expect session.receive(concat([List.filled(13, u8(0xe9)), "\r\n"])) == [:too_long]
-  expect session.receive("aпароль\r\n") == [:too_long]
+  expect session.enter(List.filled(12, u8(0xe9))) == [:not_utf8]
+  expect session.enter(List.filled(13, u8(0xe9))) == [:too_long]
+  expect session.enter("aпароль") == [:too_long]
 }
 
 test "a line that isn't UTF-8 is refused if any of it was hidden, and isn't sent back" {
@@ -845,19 +827,19 @@ test "a line that isn't UTF-8 is refused if any of it was hidden, and isn't sent
   _ = session.receive(start)
   session.hide_input(not is_start_hidden)
   _ = session.flush()
-  expect session.receive(concat([end, "\r\n"])) == [:not_utf8] and session.shown() == ""
+  expect session.enter(end) == [:not_utf8] and session.shown() == ""
 }
 
 test "a password may have a U+FFFD of its own, or a bad byte that was erased" {
   var session = connected(40, 24)
   session.hide_input(true)
-  expect session.receive(concat(["\u{fffd}", [0xe9, 0x08], "\r\n"])) == [:command("\u{fffd}")]
+  expect session.enter(concat(["\u{fffd}", [0xe9, 0x08]])) == [:command("\u{fffd}")]
 }
 
 test "the line after a password is redrawn again" {
   var session = connected(40, 24)
   session.hide_input(true)
-  _ = session.receive("xyzzy\r\n")
+  _ = session.enter("xyzzy")
   session.hide_input(false)
   _ = session.flush()
   _ = session.receive("loo")
@@ -865,19 +847,8 @@ test "the line after a password is redrawn again" {
   expect session.shown() == "|Hello.|loo$"
 }
 
-// Returns a session that has repeating on, and shows the prompt "> ".
-fn repeating(width: u8 = 40, height: u8 = 5, terminal: Str = "dumb") -> Session {
-  var session = connected(width, height, terminal)
-  session.set_repeating(true)
-  session.set_prompt("> ")
-  _ = session.flush()
-  session
-}
-
-fn Session.enter(edit self, line: Str) -> List<Input> { @receive("{line}\r\n") }
-
 test "! repeats the last command, and shows it" {
-  var session = repeating()
+  var session = playing(is_repeating: true)
   expect session.enter("look") == [:command("look")]
   session.write("A cave.")
   expect session.shown() == "A cave.|> $"
@@ -889,7 +860,7 @@ test "! repeats the last command, and shows it" {
 }
 
 test "! is ordinary if there's no last command, or if it isn't alone" {
-  var session = repeating()
+  var session = playing(is_repeating: true)
   for line in ["!", " ! ", "look", "!!", "!look", "! !", "!\u{a0}", " say hi! "] {
     expect session.enter(line) == [:command(line)] and session.output() == []
   }
@@ -906,7 +877,7 @@ test "blank and refused lines leave the last command as it was" {
 }
 
 test "each ! repeats the command before it, however the stream is mixed and split" {
-  var session = repeating(), inputs = List<Input>()
+  var session = playing(is_repeating: true), inputs = List<Input>()
   keepalive = each<List<u8>>([], [255, 241])
   stream = concat(["n\r\n!", keepalive, "\r\ne\r\n!", keepalive, "\r\n"])
   for packet in stream.chunks(each(1, 100)) { inputs.append(session.receive(packet)) }
@@ -915,18 +886,20 @@ test "each ! repeats the command before it, however the stream is mixed and spli
 }
 
 test "a repeated command is wrapped, and has no color" {
-  var session = repeating(12, 24, each("dumb", "xterm"))
+  var session = playing(12, 24, each("dumb", "xterm"), is_repeating: true)
   _ = session.enter("say hello there all")
   expect session.enter("!") == [:command("say hello there all")]
   expect session.shown() == "say hello|there all|> $"
 }
 
 test "a repeated command loses an indent that it doesn't fit after, but the game gets it" {
-  var session = repeating(12, 24)
+  var session = playing(12, 24, is_repeating: true)
   line = " abcdefghijklmnop"
   expect session.enter(line) == [:command(line)] and session.enter("!") == [:command(line)]
   expect session.shown() == "abcdefghijkl|mnop|> $"
 }
+
+type Columns = u8 where 2 <= it <= 40
 
 test "a repeated command is shown with all of its characters, whatever was typed" (
   width: Columns,
@@ -936,7 +909,7 @@ test "a repeated command is shown with all of its characters, whatever was typed
   keys = concat([text, noise, " x龍"]).filter(key => is_in_line(key))
   var session = Session.new(3 * keys.size)
   session.set_repeating(true)
-  inputs = session.receive(concat([window_size(width, 5), keys, "\r\n"]))
+  inputs = session.enter(concat([window_size(width, 5), keys]))
   [:command(command)] = inputs else panic("the line didn't reach the game")
   _ = session.flush()
   expect session.enter("!") == inputs
@@ -944,7 +917,7 @@ test "a repeated command is shown with all of its characters, whatever was typed
 }
 
 test "a repeated command counts toward the screenful, and the pager's q isn't a command" {
-  var session = repeating()
+  var session = playing(is_repeating: true)
   _ = session.enter("read")
   session.write(numbered("L", 4))
   expect session.shown() == "L1|L2|L3|L4|> $"
@@ -955,7 +928,7 @@ test "a repeated command counts toward the screenful, and the pager's q isn't a 
 }
 
 test "a command that's repeated during a pause is answered, and doesn't turn the page" {
-  var session = repeating()
+  var session = playing(is_repeating: true)
   _ = session.enter("read")
   session.write(numbered("L", 9))
   expect session.shown() == "L1|L2|L3|L4|{more}"
@@ -970,7 +943,7 @@ test "a command that's repeated during a pause is answered, and doesn't turn the
 }
 
 test "a q that's repeated during a pause goes to the game" {
-  var session = repeating()
+  var session = playing(is_repeating: true)
   expect session.enter("q") == [:command("q")]
   session.write(numbered("L", 5))
   _ = session.flush()
@@ -979,7 +952,7 @@ test "a q that's repeated during a pause goes to the game" {
 }
 
 test "a repeated command that fills the screen isn't paused, and its answer heads the next page" {
-  var session = repeating(24, 3)
+  var session = playing(24, 3, is_repeating: true)
   row = "x".repeat(24)
   _ = session.enter(row.repeat(4))
   session.write(numbered("L", 3))
@@ -991,7 +964,7 @@ test "a repeated command that fills the screen isn't paused, and its answer head
 }
 
 test "repeating is off at first, and turning it off forgets the last command" {
-  var session = connected(40, 5)
+  var session = connected()
   expect session.enter("look") == [:command("look")] and session.enter("!") == [:command("!")]
   session.set_repeating(true)
   expect session.enter("!") == [:command("!")] and session.enter("north") == [:command("north")]
@@ -1003,7 +976,7 @@ test "repeating is off at first, and turning it off forgets the last command" {
 }
 
 test "! never repeats a line if any of it was hidden" {
-  var session = repeating()
+  var session = playing(is_repeating: true)
   _ = session.enter("unlock")
   (is_start_hidden, is_end_hidden) = each((true, true), (true, false), (false, true))
   session.hide_input(is_start_hidden)
@@ -1016,7 +989,7 @@ test "! never repeats a line if any of it was hidden" {
 }
 
 test "! doesn't repeat a password that came in one packet with the name" {
-  var session = repeating()
+  var session = playing(is_repeating: true)
   expect session.receive("Ann\r\nsecret\r\n") == [:command("Ann"), :command("secret")]
   session.hide_input(true)
   _ = session.receive(each<List<u8>>([], do_echo))
@@ -1032,17 +1005,17 @@ test "! doesn't repeat a password that came in one packet with the name" {
 }
 
 test "a password of ! reaches the game as typed" {
-  var session = repeating()
+  var session = playing(is_repeating: true)
   _ = session.enter("Ann")
   session.hide_input(true)
   _ = session.receive("!")
   session.hide_input(each(true, false))
   _ = session.flush()
-  expect session.receive("\r\n") == [:command("!")] and session.shown() == "> $"
+  expect session.enter("") == [:command("!")] and session.shown() == "> $"
 }
 
 test "a repeated command begins a new row if the client is still hiding Enter" {
-  var session = repeating()
+  var session = playing(is_repeating: true)
   session.hide_input(true)
   _ = session.receive(do_echo)
   session.hide_input(false)
