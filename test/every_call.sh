@@ -8,7 +8,7 @@ claim='claim every pub method except [receive, write, write_as] { @pager.has_tex
 
 copy=$(mktemp -d)
 trap 'rm -rf "$copy"' EXIT
-cp -R ./*.stet display laws proofs protocol session "$copy"
+cp -R ./*.stet ./*.tests display laws proofs protocol session tests "$copy"
 sed "/^pub type Session {/,/^}/ s/^}/}\\
   $claim/" telnet.stet > "$copy/telnet.stet"
 cd "$copy"
