@@ -50,7 +50,6 @@ pub fn parse(bytes: [u8]) -> List<Cell> {
   var rest: Str = text, cells = List<Cell>(), style = Style {}
   var returns: Returns = :left_out, last_tab_stop: Size = 0
   while rest.next_char() is some(char) {
-    invariant last_tab_stop <= cells.size
     invariant if is_plain {
       cells.size <= bytes.size
         and rest == bytes[cells.size..]

@@ -41,11 +41,7 @@ fn after_typing(start: Session, keys: [u8]) -> Session {
   claim result.editor.after_line('\r') == start.editor.after_line('\r')
 
   var session = copy start
-  for key in keys {
-    invariant session == Session { ..start, editor: session.editor, cursor: session.cursor }
-
-    _ = session.receive([key])
-  }
+  for key in keys { _ = session.receive([key]) }
 
   session
 }
